@@ -1,0 +1,19 @@
+// Points and directions. Lengths are millimeters from the block's bottom left corner, with y up.
+import vectors
+
+pub type Vector = vectors.Vec2<F64>
+
+pub const block_width = 400.0
+pub const block_height = 240.0
+
+pub const up = xy(0.0, 1.0)
+
+pub fn xy(x: F64, y: F64) -> Vector { vectors.vec2(x, y) }
+pub fn at_angle(radians: F64) -> Vector { xy(radians.cos(), radians.sin()) }
+pub fn distance(from: Vector, to: Vector) -> F64 { (to - from).length() }
+
+// A point has no direction to itself, so that's taken to be up.
+pub fn direction(from: Vector, to: Vector) -> Vector { (to - from).normalize() else up }
+
+expect direction(xy(1.0, 1.0), xy(-3.0, 1.0)) == xy(-1.0, 0.0)
+expect direction(up, up) == up
