@@ -1,0 +1,150 @@
+// One crack full of syrup. Only this file can change a crack's path, and only `grow` splits
+// gelatin.
+import ./cargo { Cargo }
+import ./fracture { Opening, Tip, easiest_opening, is_within_walls, opening, sharpest_turn }
+import ./gelatin { Gelatin, Spot }
+import ./geometry { Vector, direction, distance, up, xy }
+import ./scars { Stitch }
+
+// The head is the end that left the needle first. Either end can grow or close.
+pub type End = tail | head
+
+// The path runs from the tail to the head, and its points are a millimeter apart.
+pub type Crack { pub readonly path: List<Vector>, pub cargo: Cargo = Cargo {} }
+  claim @path.size >= 2
+
+// How far the needle reaches up into the block.
+pub const needle_height = 10.0
+
+// The nick that a needle leaves.
+pub fn Crack.at_needle(x: F64) -> Crack {
+  claim result.cargo == Cargo {}
+
+  Crack { path: [xy(x, needle_height), xy(x, needle_height) + up] }
+}
+
+pub fn Crack.point(self, end: End) -> Vector { @inward(end, 0) }
+
+fn Crack.inward(self, end: End, steps: Int) -> Vector {
+  if end == :tail { @path[steps] } else { @path[@path.size - 1 - steps] }
+}
+
+pub fn Crack.length(self) -> F64 { F64(@path.size - 1) }
+pub fn Crack.middle(self) -> Vector { @path[@path.size / 2] }
+
+// How much higher this end is than the other.
+pub fn Crack.rise(self, end: End) -> F64 {
+  climb = @point(:head).y - @point(:tail).y
+  if end == :head { climb } else { -climb }
+}
+
+pub fn Crack.upper_end(self) -> End {
+  if @rise(:head) >= 0.0 { :head } else { :tail }
+}
+
+pub fn Crack.lower_end(self) -> End {
+  if @rise(:head) >= 0.0 { :tail } else { :head }
+}
+
+// The stress that the syrup puts on one end. Syrup that's crowded into a short crack presses on
+// both. Being light, it also floats from the lower end to the upper, but can at most take all of
+// its pressure with it.
+pub fn Crack.drive(self, end: End) -> F64 {
+  pressure = min(600.0 * F64(@cargo.syrup) / (@length() * @length().sqrt()), 260.0)
+  lift = 0.175 * @length() * @rise(end) / (@rise(end).abs() + 8.0).sqrt()
+  pressure + max(min(lift, pressure), -pressure)
+}
+
+pub fn Crack.tip(self, end: End) -> Tip {
+  Tip { point: @point(end), heading: direction(@inward(end, 1), @point(end)), drive: @drive(end) }
+}
+
+fn spot_of(tip: Tip, gelatin: Gelatin) -> Spot { gelatin.spot_at(tip.point, tip.heading) }
+
+// The way that this end is closest to growing.
+pub fn Crack.prospect(self, end: End, gelatin: Gelatin) -> Opening? {
+  easiest_opening(@tip(end), spot_of(@tip(end), gelatin))
+}
+
+// Grows one end by a millimeter if it can, and returns the opening that it took.
+pub fn Crack.grow(edit self, end: End, gelatin: Gelatin) -> Opening? {
+  spec tip = old @tip(end)
+  spec spot = spot_of(tip, gelatin)
+
+  // It grows only when the stress beats the gelatin, and then by just that one step.
+  claim if result is some(taken) {
+    taken.stress > taken.strength
+      and identical(
+        @path,
+        if end == :head { old @path + [taken.to] } else { [taken.to] + old @path },
+      )
+      and any turn in -sharpest_turn..sharpest_turn + 1 {
+        identical(opening(tip, spot, turn), some(taken))
+      }
+  }
+
+  claim if result is none { identical(@path, old @path) }
+
+  // If any turn can open then it does grow, and no turn opens more easily than the one it takes.
+  claim every turn in -sharpest_turn..sharpest_turn + 1 {
+    if opening(tip, spot, turn) is some(other) and other.stress > other.strength {
+      result is some(taken) and taken.stress - taken.strength >= other.stress - other.strength
+    }
+  }
+
+  // It never breaks out through a side or the base, and growing doesn't change what it holds.
+  claim if result is some(taken) { is_within_walls(taken.to) }
+  claim @cargo == old @cargo
+
+  way = try @prospect(end, gelatin)
+  if way.ease() <= 0 { return none }
+  if end == :head { @path.push(way.to) } else { @path.insert(0, way.to) }
+  way
+}
+
+// Closes the last millimeter at one end, and returns the scar that it leaves.
+pub fn Crack.pinch(edit self, end: End) -> Stitch? {
+  claim (result is none) == (old @path.size == 2)
+  claim if result is none { identical(@path, old @path) }
+  claim if result is not none {
+    identical(@path[..], if end == :tail { (old @path)[1..] } else { (old @path)[..@path.size] })
+  }
+
+  claim @cargo == old @cargo
+
+  if @path.size == 2 { return none }
+  tip = @tip(end)
+  _ = @path.remove(if end == :tail { 0 } else { @path.size - 1 })
+  Stitch { point: tip.point, heading: tip.heading }
+}
+
+// Whether the head has just turned abruptly from steep to flat, as it does at a stiff layer.
+pub fn Crack.has_elbow(self) -> Bool {
+  @path.size > 8
+    and (@inward(:head, 0).y - @inward(:head, 1).y).abs() < 0.35
+    and @inward(:head, 3).y - @inward(:head, 4).y > 0.75
+}
+
+// Makes the head's last millimeter a crack of its own, with a drop in it, which can spread both
+// ways.
+pub fn Crack.split_off_head(edit self) -> Crack {
+  require @path.size > 2
+  claim identical(@path[..], (old @path)[..old @path.size - 1])
+  claim identical(result.path[..], (old @path)[old @path.size - 2..])
+  claim @cargo.syrup + result.cargo.syrup == old @cargo.syrup
+  claim @cargo.glitter + result.cargo.glitter == old @cargo.glitter
+
+  sheet = Crack { path: @path[@path.size - 2..], cargo: @cargo.drip() }
+  @path.truncate(@path.size - 1)
+  sheet
+}
+
+// Whether either end of this crack has run into the other.
+pub fn Crack.touches(self, other: Crack) -> Bool {
+  other.passes_near(@point(:head)) or other.passes_near(@point(:tail))
+}
+
+fn Crack.passes_near(self, point: Vector) -> Bool {
+  distance(@middle(), point) < @length() / 2.0 + 4.0
+    and @path.any(own => distance(own, point) < 2.5)
+}

@@ -1,0 +1,39 @@
+import ./gelatin { Layer }
+
+fn filled(drops: Size) -> Crack {
+  var crack = Crack.at_needle(200.0)
+  crack.cargo = Cargo.mixed(drops)
+  crack
+}
+
+fn grow_until_stuck(edit crack: Crack, gelatin: Gelatin) {
+  while crack.grow(:head, gelatin) is not none and not crack.has_elbow() {}
+}
+
+test "a crack grows until its syrup is spread too thin, so more syrup goes further" {
+  var small = filled(10), large = filled(80)
+  grow_until_stuck(edit small, Gelatin {})
+  grow_until_stuck(edit large, Gelatin {})
+
+  // An upright head gets 16 of the 100 that it needs for free. At 20 mm, the small crack's pressure
+  // of 67 and lift of 13 fall short. At 110 mm, the large one's pressure and lift are 41.6 each.
+  expect small.length() == 20.0
+  expect large.length() == 110.0
+  expect large.point(:head).x.is_near(200.0, 5.0)
+}
+
+test "pinching the tail of a stuck crack lets its head go on" {
+  var crack = filled(80)
+  grow_until_stuck(edit crack, Gelatin {})
+  expect crack.drive(:tail) == 0.0
+  expect crack.pinch(:tail)?.point == xy(200.0, needle_height)
+  expect crack.grow(:head, Gelatin {}) is not none
+}
+
+test "a crack that meets a stiff layer turns an elbow, which splits off and still touches it" {
+  var crack = filled(40)
+  grow_until_stuck(edit crack, Gelatin { layers: [Layer { left: 0.0, right: 400.0, y: 60.0 }] })
+  expect crack.has_elbow() and crack.point(:head).y.is_near(51.5, 0.5)
+  sheet = crack.split_off_head()
+  expect crack.touches(sheet) and not crack.touches(Crack.at_needle(205.0))
+}
