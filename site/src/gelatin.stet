@@ -14,6 +14,14 @@ pub fn Layer.gap_to(self, point: Vector) -> F64 {
   distance(xy(point.x.clamp(@left, @right), @y), point) - layer_radius
 }
 
+// A stiff layer won't slump with the rest, so the gelatin just above its ends is stretched. That's
+// what lets a sill turn upward there.
+fn Layer.stress_at(self, point: Vector) -> Stress {
+  corner_x = if point.x < (@left + @right) / 2.0 { @left - 7.0 } else { @right + 7.0 }
+  reach = (point - xy(corner_x, @y + 11.0)).length_squared() / 300.0
+  Stress { xx: 68.0 / (1.0 + reach * reach) }
+}
+
 // A layer bonds poorly to what it was poured on, which leaves a weak seam under it and up its ends.
 pub table Material | strength: F64 {
   soft             | 100.0
@@ -47,7 +55,9 @@ fn material_beside(nearest: Layer?, point: Vector) -> Material {
 // one to the left or the right.
 pub fn Gelatin.stress_at(self, point: Vector) -> Stress {
   unevenness = (0.071 * point.x + 0.083 * point.y).sin() + (0.047 * point.x - 0.052 * point.y).sin()
-  @grip.stress_at(point) + Stress { xy: 1.2 * unevenness }
+  var stress = @grip.stress_at(point) + Stress { xy: 1.2 * unevenness }
+  for layer in @layers { stress += layer.stress_at(point) }
+  stress
 }
 
 // All that a crack's tip feels where it stands. It's looked up once, and then asked about each way
