@@ -1,0 +1,160 @@
+// The block and everything in it. Its claims are the rule of counting: all the syrup and glitter
+// that's been injected is either inside the block or erupted.
+import ./cargo { Cargo }
+import ./crack { Crack, End, needle_height }
+import ./gelatin { Gelatin }
+import ./geometry { block_height, block_width }
+import ./grip { tick_seconds }
+
+// A crack, and how soon it next tries to grow.
+pub data Pocket { crack: Crack, pace: F64 = slowest_pace, progress: F64 = 0.0 }
+
+// Paces are in millimeters a second.
+const slowest_pace = 13.0
+const fastest_pace = 46.0
+
+// A drop that has just erupted. A vent is named by how many millimeters it is from the left side.
+pub data Spurt { vent: Int, drop: Cargo }
+
+pub type Block {
+  pub gelatin: Gelatin,
+  pub readonly pockets: List<Pocket> = [],
+  pub readonly vents: Map<Int, Cargo> = Map(),
+  pub readonly injected: Cargo = Cargo {},
+}
+  claim @injected.syrup == @pockets.sum(syrup_in) + @vents.values().sum(spill => spill.syrup)
+  claim @injected.glitter == @pockets.sum(glitter_in) + @vents.values().sum(spill => spill.glitter)
+
+fn syrup_in(pocket: Pocket) -> Int { pocket.crack.cargo.syrup }
+fn glitter_in(pocket: Pocket) -> Int { pocket.crack.cargo.glitter }
+
+pub fn Block.new(gelatin: Gelatin) -> Block {
+  claim result.injected == Cargo {}
+
+  Block { gelatin }
+}
+
+pub fn Block.inside(self) -> Cargo {
+  claim result.syrup + @vents.values().sum(spill => spill.syrup) == @injected.syrup
+  claim result.glitter + @vents.values().sum(spill => spill.glitter) == @injected.glitter
+
+  Cargo { syrup: @pockets.sum(syrup_in), glitter: @pockets.sum(glitter_in) }
+}
+
+pub fn Block.erupted(self) -> Cargo {
+  claim result.syrup + @pockets.sum(syrup_in) == @injected.syrup
+  claim result.glitter + @pockets.sum(glitter_in) == @injected.glitter
+
+  spills = @vents.values()
+  Cargo { syrup: spills.sum(spill => spill.syrup), glitter: spills.sum(spill => spill.glitter) }
+}
+
+// Adds to the crack that's open at the needle, or starts one there.
+pub fn Block.inject(edit self, needle_x: F64, dose: Cargo) {
+  claim @injected.syrup == old @injected.syrup + dose.syrup
+  claim @injected.glitter == old @injected.glitter + dose.glitter
+  claim identical(@vents, old @vents)
+
+  if @pockets.find_where(pocket => is_on_needle(pocket.crack, needle_x)) is some(at) {
+    @pockets[at].crack.cargo.add(dose)
+  } else {
+    var crack = Crack.at_needle(needle_x)
+    crack.cargo = dose
+    @pockets.push(Pocket { crack })
+  }
+
+  @injected.add(dose)
+}
+
+fn is_on_needle(crack: Crack, needle_x: F64) -> Bool {
+  crack.point(:tail).x == needle_x and crack.point(:tail).y == needle_height
+}
+
+pub fn has_surfaced(crack: Crack) -> Bool { crack.point(crack.upper_end()).y >= block_height }
+
+// Lets a drop out of each crack that has reached the top.
+pub fn Block.erupt(edit self) -> List<Spurt> {
+  claim @injected == old @injected
+
+  // What leaves the block is just what's reported.
+  claim @pockets.sum(syrup_in) + result.sum(spurt => spurt.drop.syrup) == old @pockets.sum(syrup_in)
+  claim @pockets.sum(glitter_in) + result.sum(spurt => spurt.drop.glitter)
+    == old @pockets.sum(glitter_in)
+
+  var spurts = List<Spurt>()
+  for at in 0..@pockets.size {
+    edit crack = @pockets[at].crack
+    if crack.cargo.is_empty() or not has_surfaced(crack) { continue }
+    vent = crack.point(crack.upper_end()).x.to_int_clamped(0, 400)
+    drop = crack.cargo.drip()
+    @vents.get_or_insert(vent, Cargo {}).add(drop)
+    spurts.push(Spurt { vent, drop })
+  }
+
+  spurts
+}
+
+// Moves every crack on by a tick. A needle that's pumping holds the tail of its crack open.
+pub fn Block.move_cracks(edit self, pumping_at: F64?) {
+  claim @injected == old @injected and identical(@vents, old @vents)
+
+  for at in 0..@pockets.size {
+    is_fed = pumping_at is some(x) and is_on_needle(@pockets[at].crack, x)
+    if not is_fed { close_behind(edit @pockets[at].crack, edit @gelatin) }
+    if outlet(@pockets, at) is some(other) {
+      drop = @pockets[at].crack.cargo.drip()
+      @pockets[other].crack.cargo.add(drop)
+    } else if advance(edit @pockets[at], @gelatin) is some(sheet) {
+      @pockets.push(Pocket { crack: sheet })
+    }
+  }
+
+  @pockets.retain(pocket => not pocket.crack.cargo.is_empty() or pocket.crack.path.size > 2)
+}
+
+// Gelatin springs shut wherever too little syrup is holding it apart.
+fn close_behind(edit crack: Crack, edit gelatin: Gelatin) {
+  claim crack.cargo == old crack.cargo
+
+  end = crack.lower_end()
+  if crack.drive(end) < 6.0 and crack.pinch(end) is some(stitch) { gelatin.scars.add(stitch) }
+}
+
+// When two cracks meet, the syrup floats into the higher one. This finds the one that the crack at
+// `at` is draining into.
+pub fn outlet(pockets: [Pocket], at: Int) -> Int? {
+  crack = pockets[at].crack
+  if crack.cargo.is_empty() { return none }
+  pockets.find_where(pocket => {
+    other = pocket.crack
+    other.middle().y > crack.middle().y and not other.cargo.is_empty() and crack.touches(other)
+  })
+}
+
+// Grows a crack when it's due to. If it turns an elbow, this returns the sheet that splits off.
+fn advance(edit pocket: Pocket, gelatin: Gelatin) -> Crack? {
+  claim syrup_in(pocket) + (result?.cargo.syrup else 0) == syrup_in(old pocket)
+  claim glitter_in(pocket) + (result?.cargo.glitter else 0) == glitter_in(old pocket)
+
+  pocket.progress += pocket.pace * tick_seconds
+  edit crack = pocket.crack
+  if pocket.progress < 1.0 { return none }
+  pocket.progress -= 1.0
+  if crack.cargo.is_empty() or has_surfaced(crack) { return none }
+
+  // The needle plugs a tail that's still on it.
+  tail_ease = if crack.point(:tail).y == needle_height {
+    0
+  } else {
+    grow(edit crack, :tail, gelatin)
+  }
+
+  head_ease = grow(edit crack, :head, gelatin)
+  pocket.pace = min(slowest_pace + F64(max(head_ease, tail_ease)) / 3500.0, fastest_pace)
+  if head_ease > 0 and crack.has_elbow() { crack.split_off_head() } else { none }
+}
+
+// Returns how easily the end grew, or 0 if it didn't.
+fn grow(edit crack: Crack, end: End, gelatin: Gelatin) -> Int {
+  crack.grow(end, gelatin)?.ease() else 0
+}

@@ -1,0 +1,112 @@
+import ./gelatin { Layer }
+import ./geometry { Vector, xy }
+import ./grip { Paddles, ticks_per_second }
+
+fn tick(edit block: Block, count: Int, paddles: Paddles, thumb: Vector?, pumping_at: F64?) {
+  block.gelatin.grip.tick(paddles, thumb)
+  block.move_cracks(pumping_at)
+  if count % 2 == 0 { _ = block.erupt() }
+}
+
+fn pump(edit block: Block, drops: Size, x: F64 = 200.0) {
+  var syringe = Cargo.mixed(drops)
+  for count in 0..2 * drops {
+    if count % 2 == 0 { block.inject(x, syringe.drip()) }
+    tick(edit block, count, Paddles {}, none, x)
+  }
+}
+
+fn run(edit block: Block, seconds: Int, paddles: Paddles = Paddles {}, thumb: Vector? = none) {
+  for count in 0..seconds * ticks_per_second { tick(edit block, count, paddles, thumb, none) }
+}
+
+fn only_crack(block: Block) -> Crack {
+  [pocket] = block.pockets else panic("there are {block.pockets.size} cracks")
+  pocket.crack
+}
+
+// Where a shot of 60 drops comes out.
+fn vent_after(edit block: Block, paddles: Paddles = Paddles {}, needle_x: F64 = 200.0) -> Int {
+  var known = block.vents
+  pump(edit block, 60, x: needle_x)
+  run(edit block, 20, paddles: paddles)
+  [vent] =
+    block.vents.keys().filter(x => known.get(x) != block.vents.get(x)) else panic("no one vent")
+  vent
+}
+
+const shelf = Layer { left: 140.0, right: 280.0, y: 130.0 }
+
+test "a crack pinches shut behind as it rises, and leaves a scar from the needle to the vent" {
+  var block = Block(Gelatin {})
+  pump(edit block, 60)
+  expect only_crack(block).point(:tail) == xy(200.0, needle_height)
+  run(edit block, 3)
+  expect only_crack(block).point(:tail).y > 90.0 and 50.0 < only_crack(block).length() < 70.0
+  expect block.inside() == Cargo { syrup: 60, glitter: 30 } and block.erupted() == Cargo {}
+
+  run(edit block, 8)
+  expect block.pockets.is_empty() and block.erupted() == Cargo { syrup: 60, glitter: 30 }
+  heights = block.gelatin.scars.stitches().map(stitch => stitch.point.y).sorted()
+  expect heights[0] == needle_height and heights[heights.size - 1] > 236.0
+  expect every i in 1..heights.size { heights[i] - heights[i - 1] < 2.5 }
+}
+
+test "a small shot stalls until another joins it" {
+  var block = Block(Gelatin {})
+  pump(edit block, 14)
+  run(edit block, 20)
+  expect only_crack(block).point(:head).y < 50.0
+  pump(edit block, 14)
+  run(edit block, 20)
+  expect block.erupted() == Cargo { syrup: 28, glitter: 14 }
+}
+
+test "a crack bends toward the paddle that pushes" {
+  var untouched = Block(Gelatin {}), left = Block(Gelatin {}), right = Block(Gelatin {})
+  expect 190 < vent_after(edit untouched) < 210
+  expect vent_after(edit left, paddles: Paddles { left: 50, right: -50 }) < 110
+  expect vent_after(edit right, paddles: Paddles { left: -50, right: 50 }) > 290
+}
+
+test "a hard squeeze lays a crack flat, and a stretch stands it up again" {
+  var block = Block(Gelatin {})
+  pump(edit block, 60)
+  run(edit block, 15, paddles: Paddles { left: 100, right: 100 })
+  expect only_crack(block).rise(:head) < 0.3 * only_crack(block).length()
+  run(edit block, 20, paddles: Paddles { left: -100, right: -100 })
+  expect block.erupted().syrup == 60
+}
+
+test "a crack curves toward a thumb, and is held there" {
+  var block = Block(Gelatin {})
+  pump(edit block, 60)
+  run(edit block, 15, thumb: xy(280.0, 150.0))
+  expect (only_crack(block).point(:head) - xy(280.0, 150.0)).length() < 15.0
+}
+
+test "syrup spreads both ways under a stiff layer, and more of it escapes round the end" {
+  var block = Block(Gelatin { layers: [shelf] })
+  pump(edit block, 60)
+  run(edit block, 10)
+  sill = only_crack(block)
+  expect sill.path.all(point => 119.0 < point.y < 122.0)
+  expect sill.path.any(point => point.x < 160.0) and sill.path.any(point => point.x > 240.0)
+
+  pump(edit block, 40)
+  run(edit block, 25)
+  expect block.erupted().syrup > 50 and block.vents.keys().all(x => x < 145 or x > 275)
+}
+
+test "stretching the block lets a crack split a stiff layer" {
+  var block = Block(Gelatin { layers: [shelf] })
+  expect 190 < vent_after(edit block, paddles: Paddles { left: -100, right: -100 }) < 210
+}
+
+test "a later crack follows a scar with no steering, and one that starts far from it doesn't" {
+  var block = Block(Gelatin {})
+  steered = vent_after(edit block, paddles: Paddles { left: -25, right: 25 })
+  expect steered > 260
+  expect (vent_after(edit block) - steered).abs() <= 5
+  expect 90 < vent_after(edit block, needle_x: 100.0) < 110
+}
