@@ -1,0 +1,67 @@
+// The block with the syringe under it and the player's hands on it, moved on a tick at a time.
+import ./block { Block, Spurt }
+import ./cargo { Cargo }
+import ./gelatin { Gelatin }
+import ./geometry { Vector }
+import ./grip { Paddles }
+
+// The syringe and the vents pass a drop on every second tick, so a shot takes a second.
+pub const drops_in_a_shot = 30
+
+// The needle's place along the base, in millimeters.
+pub const needle_margin = 20
+pub type NeedleX = Int where needle_margin <= it <= 400 - needle_margin
+
+pub type Bench {
+  // What the syringe held at the start.
+  pub readonly supply: Cargo,
+  pub readonly syringe: Cargo,
+  pub readonly block: Block,
+  pub readonly needle_x: NeedleX,
+  pub readonly ticks: Int = 0,
+  pub paddles: Paddles = Paddles {},
+  pub thumb: Vector? = none,
+  pub is_plunger_held: Bool = false,
+  drops_due: Int = 0,
+}
+  // Whatever has left the syringe has gone into the block.
+  claim @syringe.syrup + @block.injected.syrup == @supply.syrup
+  claim @syringe.glitter + @block.injected.glitter == @supply.glitter
+
+pub fn Bench.new(gelatin: Gelatin, drops: Size, needle_x: NeedleX) -> Bench {
+  supply = Cargo.mixed(drops)
+  Bench { supply, syringe: supply, block: Block(gelatin), needle_x }
+}
+
+// Starts a shot. It goes on past its end for as long as the plunger is held.
+pub fn Bench.shoot(edit self) {
+  @drops_due = min(@drops_due + drops_in_a_shot, @syringe.syrup)
+}
+
+pub fn Bench.is_pumping(self) -> Bool {
+  (@is_plunger_held or @drops_due > 0) and not @syringe.is_empty()
+}
+
+// The needle stays put while it's pumping, or it would nick the block at every millimeter.
+pub fn Bench.move_needle(edit self, x: NeedleX) {
+  if not @is_pumping() { @needle_x = x }
+}
+
+pub fn Bench.jiggle(edit self) { @block.gelatin.grip.jiggle(1.0) }
+
+// Returns the drops that erupted.
+pub fn Bench.tick(edit self) -> List<Spurt> {
+  claim @supply == old @supply
+
+  @ticks += 1
+  passes_drops = @ticks % 2 == 0
+  pumping_at = if @is_pumping() { some(F64(@needle_x)) } else { none }
+  if passes_drops and pumping_at is some(x) {
+    @block.inject(x, @syringe.drip())
+    @drops_due = max(@drops_due - 1, 0)
+  }
+
+  @block.gelatin.grip.tick(@paddles, @thumb)
+  @block.move_cracks(pumping_at)
+  if passes_drops { @block.erupt() } else { [] }
+}

@@ -1,0 +1,77 @@
+import ./gelatin { Layer }
+import ./geometry { block_height, distance, xy }
+import ./grip { Push, ticks_per_second }
+
+pub fn run(edit bench: Bench, seconds: F64) {
+  for _ in 0..(seconds * F64(ticks_per_second)).round().to_int_clamped(0, 9999) { _ = bench.tick() }
+}
+
+test "a tap gives one shot, and holding the plunger gives 30 drops a second" {
+  var bench = Bench(Gelatin {}, 200, 200)
+  bench.shoot()
+  run(edit bench, 2.0)
+  expect bench.block.injected == Cargo { syrup: 30, glitter: 15 }
+
+  bench.shoot()
+  bench.is_plunger_held = true
+  run(edit bench, 3.0)
+  bench.is_plunger_held = false
+  run(edit bench, 1.0)
+  expect bench.syringe == Cargo { syrup: 80, glitter: 40 }
+}
+
+test "the syringe gives what it has left, and stops" {
+  var bench = Bench(Gelatin {}, 20, 200)
+  bench.shoot()
+  bench.is_plunger_held = true
+  run(edit bench, 2.0)
+  expect bench.block.injected.syrup == 20 and not bench.is_pumping()
+}
+
+test "the needle only moves between shots" {
+  var bench = Bench(Gelatin {}, 200, 200)
+  bench.shoot()
+  bench.move_needle(100)
+  expect bench.needle_x == 200
+  run(edit bench, 1.0)
+  bench.move_needle(100)
+  expect bench.needle_x == 100
+}
+
+type Move = shoot | jiggle | paddles(Push, Push) | thumb(u8, u8) | lift_thumb | needle(NeedleX)
+
+fn make(edit bench: Bench, move: Move) {
+  match move {
+    :shoot => bench.shoot()
+    :jiggle => bench.jiggle()
+    :paddles(left, right) => bench.paddles = Paddles { left, right }
+    :thumb(x, y) => bench.thumb = xy(F64(x) * 400.0 / 255.0, F64(y) * 240.0 / 255.0)
+    :lift_thumb => bench.thumb = none
+    :needle(x) => bench.move_needle(x)
+  }
+}
+
+test "however it's handled, cracks stay whole and in the block, and syrup only leaves by the top" (
+  moves: [Move; 8],
+) {
+  set_time_limit(120s)
+  layers = [Layer { left: 60.0, right: 250.0, y: 110.0 }]
+  var bench = Bench(Gelatin { layers }, 300, 200)
+  for move in moves {
+    make(edit bench, move)
+    bench.shoot()
+    run(edit bench, 1.5)
+    for pocket in bench.block.pockets {
+      path = pocket.crack.path
+      expect path.all(point => 3.0 <= point.x <= 397.0 and 3.0 <= point.y < block_height + 1.0)
+      expect every i in 1..path.size { distance(path[i - 1], path[i]).is_near(1.0, 1e-6) }
+    }
+
+    stitches = bench.block.gelatin.scars.stitches()
+    for x, _ in bench.block.vents {
+      vent = xy(F64(x), block_height)
+      expect stitches.any(stitch => distance(stitch.point, vent) < 4.0)
+        or bench.block.pockets.any(pocket => pocket.crack.path.any(it => distance(it, vent) < 2.0))
+    }
+  }
+}
