@@ -1,0 +1,37 @@
+// Draws the whole bench, from back to front.
+import browser
+import ../bench { Bench }
+import ../grip { tick_seconds }
+import ./jelly
+import ./drawing { Pen }
+import ./room
+import ./shape { Shape, picture_width }
+import ./syrup
+
+pub fn draw(pen: Pen, bench: Bench) {
+  scale = F64(pen.canvas.width) / picture_width
+  pen.set_transform(scale, 0, 0, scale, 0, 0)
+  pen.line_cap = :round
+  pen.line_join = :round
+  seconds = F64(bench.ticks) * tick_seconds
+  shape = Shape.of(bench.block.gelatin.grip, seconds)
+
+  room.draw_room(pen)
+  draw_block(pen, shape, bench, seconds)
+  room.draw_stand(pen)
+}
+
+fn draw_block(pen: Pen, shape: Shape, bench: Bench, seconds: F64) {
+  gelatin = bench.block.gelatin
+  jelly.draw_top(pen, shape)
+  pen.save()
+  jelly.trace_front(pen, shape)
+  pen.clip()
+  jelly.draw_body(pen, shape)
+  jelly.draw_bubbles(pen, shape)
+  for layer in gelatin.layers { jelly.draw_layer(pen, shape, layer) }
+  jelly.draw_scars(pen, shape, gelatin.scars, "rgb(190 70 40 / 0.4)")
+  jelly.draw_gloss(pen, shape)
+  for pocket in bench.block.pockets { syrup.draw_crack(pen, shape, pocket.crack, seconds) }
+  pen.restore()
+}

@@ -1,0 +1,28 @@
+// The canvas, and the loop that runs the bench and draws it.
+import browser
+import ./lab
+import ./picture/scene
+import ./picture/shape { picture_height, picture_width }
+
+pub view Stage() {
+  <canvas role="img" aria-label="The block of gelatin" on.mount={await animate(element)}></canvas>
+}
+
+fn animate(canvas: HTMLCanvasElement) {
+  pen = canvas.get_context("2d") else return
+  var last_frame = await Window.next_frame()
+  loop {
+    fit_to_screen(canvas)
+    scene.draw(pen, lab.bench)
+    now = await Window.next_frame()
+    lab.pass_time((now - last_frame) / 1000.0)
+    last_frame = now
+  }
+}
+
+fn fit_to_screen(canvas: HTMLCanvasElement) {
+  width = (F64(canvas.client_width) * window.device_pixel_ratio).to_int_clamped(260, 2080)
+  if canvas.width == width { return }
+  canvas.width = width
+  canvas.height = (F64(width) * picture_height / picture_width).to_int_clamped(1, 2080)
+}
