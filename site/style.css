@@ -2,4 +2,98 @@
 
 @palette { color: #d81e3a; gray: warm }
 
-canvas { display: block; width: 900px; aspect-ratio: 520 / 372 }
+:root {
+  --room: #190f18;
+  --surface: #261922;
+  --line: #463039;
+  --amber: #ffc968;
+  --syrup: #f0384f;
+  --font-heading: "Iowan Old Style", "Palatino Linotype", Palatino, Georgia, serif;
+}
+
+body { background: var(--room) }
+
+/* On a wide screen the picture takes all the room that the panel leaves. */
+.lab {
+  --panel-width: 21rem;
+  --stage-width: min(100vw - var(--panel-width) - 3rem, max(30rem, (100dvh - 8rem) * 520 / 372));
+  width: calc(var(--stage-width) + var(--panel-width) + 1rem);
+  min-height: 100dvh;
+  margin-inline: auto;
+  background: var(--room);
+}
+
+.lab > header { display: flex; align-items: center; gap: 0.5rem; min-height: 3.75rem }
+h1 { margin-inline-end: auto; font-size: 1.5rem; font-weight: 600; color: var(--amber) }
+
+main {
+  display: grid;
+  grid-template-columns: var(--stage-width) var(--panel-width);
+  gap: 1rem;
+  align-items: start;
+}
+
+canvas {
+  display: block;
+  width: 100%;
+  aspect-ratio: 520 / 372;
+  border-radius: 0.9rem;
+  touch-action: none;
+  user-select: none;
+}
+
+canvas.pressable { cursor: pointer }
+canvas.slidable { cursor: ew-resize }
+
+.panel { display: grid; gap: 0.65rem }
+
+.panel > section {
+  display: grid;
+  gap: 0.55rem;
+  padding: 0.8rem 0.95rem;
+  border: 1px solid var(--line);
+  border-radius: 0.9rem;
+  background: var(--surface);
+}
+
+.actions { display: grid; grid-template-columns: 3fr 2fr; gap: 0.5rem }
+.actions button { height: 2.9rem; font-size: 1.05rem }
+.actions button:not(.primary) { border-color: var(--line); background: #3a2832 }
+.inject { touch-action: none; user-select: none; -webkit-user-select: none }
+.inject.pumping { box-shadow: 0 0 1.1rem var(--syrup) }
+
+.slider { display: grid; grid-template-columns: 5.6rem 1fr 4.2rem; align-items: center; gap: 0.4rem }
+
+/* A slider has no fill, since a paddle's rests in the middle. */
+.slider input {
+  appearance: none;
+  width: 100%;
+  min-width: 0;
+  height: 1.4rem;
+  background:
+    linear-gradient(#8a7580 0 0) center / 2px 0.7rem no-repeat,
+    linear-gradient(#5a434e 0 0) center / 100% 4px no-repeat;
+}
+
+.slider input::-webkit-slider-runnable-track { height: 1.4rem; background: none }
+.slider input::-moz-range-track, .slider input::-moz-range-progress { background: none }
+.slider input::-moz-range-thumb { width: 1.1rem; height: 1.1rem; border: 0; border-radius: 50%; background: #c9d5e8 }
+
+.slider input::-webkit-slider-thumb {
+  appearance: none;
+  width: 1.1rem;
+  height: 1.1rem;
+  margin-top: 0.15rem;
+  border: 0;
+  border-radius: 50%;
+  background: #c9d5e8;
+  box-shadow: none;
+}
+
+.setting { text-align: end; font-weight: 400; font-variant-numeric: tabular-nums; color: var(--muted-foreground) }
+
+@media (max-width: 52rem) {
+  .lab { width: auto; padding: 0 0.6rem 1rem }
+  h1 { font-size: 1.1rem }
+  main { grid-template-columns: minmax(0, 1fr); gap: 0.6rem }
+}

@@ -1,10 +1,16 @@
-import ./lab
+import ./controls { Controls }
 import ./stage { Stage }
 
 view Page() {
-  <main class="dark">
-    <h1>"Magma in a Gelatin Block"</h1>
-    <Stage/>
-    <button class="primary" on.click={lab.shoot()}>"Inject"</button>
-  </main>
+  <div class="lab dark">
+    <header>
+      <h1>"Magma in a Gelatin Block"</h1>
+    </header>
+    <main>
+      <div class="stage"><Stage/></div>
+      <div class="panel">
+        <Controls/>
+      </div>
+    </main>
+  </div>
 }

@@ -3,7 +3,7 @@ import ./block { Block, Spurt }
 import ./cargo { Cargo }
 import ./gelatin { Gelatin }
 import ./geometry { Vector }
-import ./grip { Paddles }
+import ./grip { Paddles, tick_seconds }
 
 // The syringe and the vents pass a drop on every second tick, so a shot takes a second.
 pub const drops_in_a_shot = 30
@@ -32,6 +32,8 @@ pub fn Bench.new(gelatin: Gelatin, drops: Size, needle_x: NeedleX) -> Bench {
   supply = Cargo.mixed(drops)
   Bench { supply, syringe: supply, block: Block(gelatin), needle_x }
 }
+
+pub fn Bench.seconds(self) -> F64 { F64(@ticks) * tick_seconds }
 
 // Starts a shot. It goes on past its end for as long as the plunger is held.
 pub fn Bench.shoot(edit self) {

@@ -1,7 +1,10 @@
 // The page's state: the bench, and the clock that runs it.
-import ./bench { Bench }
+import ./bench { Bench, needle_margin }
+import ./geometry { Vector }
+import ./parts { Side }
+import ./picture/shape { Shape }
 import ./gelatin { Gelatin, Layer }
-import ./grip { tick_seconds }
+import ./grip { Paddles, tick_seconds }
 
 pub var bench = Bench(Gelatin { layers: [Layer { left: 230.0, right: 350.0, y: 140.0 }] }, 900, 150)
 
@@ -19,4 +22,34 @@ pub fn pass_time(seconds: F64) {
   }
 }
 
+pub fn current_shape() -> Shape { Shape.of(@bench.block.gelatin.grip, @bench.seconds()) }
+
 pub fn shoot() { @bench.shoot() }
+
+pub fn press_plunger() {
+  @bench.shoot()
+  @bench.is_plunger_held = true
+}
+
+pub fn release_plunger() { @bench.is_plunger_held = false }
+
+pub fn move_needle(x: Int) {
+  @bench.move_needle(x.clamp(needle_margin, 400 - needle_margin))
+}
+
+pub fn put_thumb(point: Vector?) { @bench.thumb = point }
+
+pub fn jiggle() { @bench.jiggle() }
+
+pub fn push_of(side: Side) -> Int {
+  if side == :left { @bench.paddles.left } else { @bench.paddles.right }
+}
+
+pub fn push_paddle(side: Side, push: Int) {
+  match side {
+    :left => @bench.paddles.left = push.clamp(-100, 100)
+    :right => @bench.paddles.right = push.clamp(-100, 100)
+  }
+}
+
+pub fn rest_paddles() { @bench.paddles = Paddles {} }

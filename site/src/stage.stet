@@ -1,11 +1,22 @@
 // The canvas, and the loop that runs the bench and draws it.
 import browser
+import ./hands
 import ./lab
 import ./picture/scene
 import ./picture/shape { picture_height, picture_width }
 
 pub view Stage() {
-  <canvas role="img" aria-label="The block of gelatin" on.mount={await animate(element)}></canvas>
+  <canvas
+    role="img"
+    aria-label="The block of gelatin"
+    class.pressable={hands.hovered is some(:gelatin | :plunger)}
+    class.slidable={hands.hovered is some(:paddle(_) | :needle)}
+    on.mount={await animate(element)}
+    on.pointerdown={hands.take_hold(event)}
+    on.pointermove={hands.drag(event)}
+    on.pointerup={hands.let_go(event)}
+    on.pointercancel={hands.let_go(event)}
+  ></canvas>
 }
 
 fn animate(canvas: HTMLCanvasElement) {

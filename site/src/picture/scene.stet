@@ -1,7 +1,8 @@
 // Draws the whole bench, from back to front.
 import browser
 import ../bench { Bench }
-import ../grip { tick_seconds }
+import ../parts { Side }
+import ./tools
 import ./jelly
 import ./drawing { Pen }
 import ./room
@@ -13,12 +14,16 @@ pub fn draw(pen: Pen, bench: Bench) {
   pen.set_transform(scale, 0, 0, scale, 0, 0)
   pen.line_cap = :round
   pen.line_join = :round
-  seconds = F64(bench.ticks) * tick_seconds
+  seconds = bench.seconds()
   shape = Shape.of(bench.block.gelatin.grip, seconds)
 
   room.draw_room(pen)
   draw_block(pen, shape, bench, seconds)
   room.draw_stand(pen)
+  for side in Side.all { tools.draw_paddle(pen, shape, side) }
+  tools.draw_needle(pen, bench)
+  tools.draw_syringe(pen, bench)
+  tools.draw_thumb(pen, shape)
 }
 
 fn draw_block(pen: Pen, shape: Shape, bench: Bench, seconds: F64) {

@@ -1,0 +1,83 @@
+// Buttons and sliders for what can also be done by hand in the picture.
+import icons { Icon }
+import ./bench { needle_margin }
+import ./hands
+import ./lab
+import ./parts { Side }
+
+pub view Controls() {
+  <section class="controls" aria-label="Controls">
+    <div class="actions">
+      <InjectButton/>
+      <button on.click={lab.jiggle()}><Icon name={icons.waves}/>"Jiggle"</button>
+    </div>
+    <PaddleSlider side={:left} name="Left paddle"/>
+    <PaddleSlider side={:right} name="Right paddle"/>
+    <NeedleSlider/>
+  </section>
+}
+
+// A pointer holds the plunger for as long as it's down. A click that comes from the keyboard has
+// no count, and gives one shot.
+view InjectButton() {
+  <button
+    class="primary inject"
+    class.pumping={lab.bench.is_pumping()}
+    disabled={lab.bench.syringe.is_empty()}
+    on.pointerdown={hands.grab(event, :plunger)}
+    on.pointermove={}
+    on.pointerup={hands.let_go(event)}
+    on.pointercancel={hands.let_go(event)}
+    on.click={if event.click_count == 0 { lab.shoot() }}
+    on.keydown.enter={if event.repeat { event.prevent_default() }}
+    on.contextmenu.prevent={}
+  >
+    <Icon name={icons.syringe}/>
+    "Inject"
+  </button>
+}
+
+view PaddleSlider(side: Side, name: Str) {
+  live push = lab.push_of(side)
+
+  // Each slider moves the same way as its paddle.
+  <label class="slider">
+    <span>{name}</span>
+    <input
+      type="range"
+      aria-label={name}
+      aria-valuetext={describe_push(@push)}
+      dir={if side == :left { "ltr" } else { "rtl" }}
+      min="-100"
+      max="100"
+      step="5"
+      value={@push}
+      on.input={lab.push_paddle(side, value)}
+    />
+    <span class="setting">{describe_push(@push)}</span>
+  </label>
+}
+
+fn describe_push(push: Int) -> Text {
+  if push == 0 { "at rest" } else if push > 0 { "{push}% in" } else { "{-push}% out" }
+}
+
+view NeedleSlider() {
+  live x: Int = lab.bench.needle_x
+  live centimeters = "{(F64(@x) / 10.0).to_fixed(1)} cm"
+
+  <label class="slider">
+    <span>"Needle"</span>
+    <input
+      type="range"
+      aria-label="Needle"
+      aria-valuetext={@centimeters}
+      min={needle_margin}
+      max={400 - needle_margin}
+      disabled={lab.bench.is_pumping()}
+      value={@x}
+      on.input={lab.move_needle(value)}
+    />
+    <span class="setting">{@centimeters}</span>
+  </label>
+}

@@ -1,0 +1,82 @@
+// What each pointer has hold of. Two fingers can work two parts at once.
+import ./geometry { Vector, xy }
+import ./lab
+import ./parts { Part, part_at, thumb_point }
+import ./picture/shape { picture_width }
+
+// `from` is where the pointer went down, and `setting` is where the part was then.
+data Hold { part: Part, from: Vector, setting: Int }
+
+var holds = Map<Int, Hold>()
+
+// The part under the pointer, which decides the cursor.
+pub var hovered: Part? = none
+
+// How far a paddle is dragged, in the picture, to push it right in.
+const full_push_drag = 26.0
+
+fn place_of(event: PointerEvent) -> Vector { xy(event.x, event.y) * (picture_width / event.width) }
+
+fn part_under(event: PointerEvent) -> Part? {
+  part_at(place_of(event), lab.current_shape(), lab.bench.needle_x)
+}
+
+pub fn take_hold(event: PointerEvent) {
+  if part_under(event) is some(part) { grab(event, part) }
+}
+
+// A part can only be in one hand at a time.
+pub fn grab(event: PointerEvent, part: Part) {
+  if event.button != 0 or @holds.any((_, hold) => hold.part == part) { return }
+  setting = match part {
+    :paddle(side) => lab.push_of(side)
+    else => lab.bench.needle_x
+  }
+
+  @holds[event.id] = Hold { part, from: place_of(event), setting }
+  if part == :plunger { lab.press_plunger() }
+  if part == :gelatin { drag(event) }
+}
+
+pub fn drag(event: PointerEvent) {
+  hold = @holds.get(event.id) else {
+    @hovered = part_under(event)
+    return
+  }
+
+  moved = place_of(event).x - hold.from.x
+  match hold.part {
+    :gelatin => lab.put_thumb(thumb_point(place_of(event), lab.current_shape()))
+    :needle => lab.move_needle(hold.setting + moved.round().to_int_clamped(-999, 999))
+    :paddle(side) => {
+      push = F64(hold.setting) + 100.0 * side.inward * moved / full_push_drag
+
+      // Fives match the sliders, and make it easy to find rest again.
+      lab.push_paddle(side, 5 * (push / 5.0).round().to_int_clamped(-99, 99))
+    }
+    :plunger => return
+  }
+}
+
+pub fn let_go(event: PointerEvent) {
+  if @holds.swap_remove(event.id) is some(hold) { release(hold.part) }
+}
+
+fn release(part: Part) {
+  if part == :gelatin { lab.put_thumb(none) }
+  if part == :plunger { lab.release_plunger() }
+}
+
+pub fn let_go_of_everything() {
+  @holds = Map()
+  release(:gelatin)
+  release(:plunger)
+}
+
+// A button or a key that's let go in another window is never reported.
+task let_go_on_leaving {
+  loop {
+    await Window.wait_for(["blur"])
+    let_go_of_everything()
+  }
+}

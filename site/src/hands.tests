@@ -1,0 +1,61 @@
+import test_tabs { BrowserTab, css, open_blank_tab, wait }
+import ./page { color_at, open_lab, pixels, point_at, settings }
+
+with test_tabs
+
+fn drag_across(tab: BrowserTab, from: F64, to: F64, y: F64) {
+  point_at(tab, from, y)
+  tab.pointer_down()
+  point_at(tab, to, y)
+  tab.pointer_up()
+}
+
+test "the paddles and the needle stay where they're dragged, up to their stops" {
+  tab = open_lab()
+  drag_across(tab, 40.0, 53.0, 150.0)
+  drag_across(tab, 480.0, 515.0, 150.0)
+  drag_across(tab, 210.0, 5.0, 327.0)
+  point_at(tab, 260.0, 150.0)
+  expect settings(tab) == ["50% in", "100% out", "2.0 cm"]
+}
+
+test "a paddle that's pushed in moves the side of the block" {
+  tab = open_lab()
+  wait(500ms)
+  expect color_at(tab, 66.0, 82.0).r > 200
+  tab.type("Left paddle", "100")
+  wait(3s)
+  expect color_at(tab, 66.0, 82.0).r < 100
+}
+
+fn shows_thumb(tab: BrowserTab, x: F64, y: F64) -> Bool { color_at(tab, x + 8.0, y).g < 185 }
+
+test "the thumb follows the pointer while it's down" {
+  tab = open_lab()
+  point_at(tab, 240.0, 220.0)
+  tab.pointer_down()
+  wait(500ms)
+  expect shows_thumb(tab, 240.0, 220.0)
+  point_at(tab, 300.0, 220.0)
+  wait(500ms)
+  expect shows_thumb(tab, 300.0, 220.0) and not shows_thumb(tab, 240.0, 220.0)
+  tab.pointer_up()
+  wait(500ms)
+  expect not shows_thumb(tab, 300.0, 220.0)
+}
+
+test "two fingers work the thumb and a paddle at once, and a canceled touch lets go" {
+  tab = open_blank_tab()
+  tab.add_touch_screen()
+  tab.visit("/")
+  tab.set_frame_rate(4)
+  tab.finger_down(css("canvas"), pixels(tab, 240.0), pixels(tab, 220.0))
+  tab.finger_down(css("canvas"), pixels(tab, 480.0), pixels(tab, 150.0), finger: 2)
+  tab.finger_move(css("canvas"), pixels(tab, 467.0), pixels(tab, 150.0), finger: 2)
+  tab.finger_up(finger: 2)
+  wait(500ms)
+  expect shows_thumb(tab, 240.0, 220.0) and settings(tab)[1] == "50% in"
+  tab.cancel_touch()
+  wait(500ms)
+  expect not shows_thumb(tab, 240.0, 220.0)
+}

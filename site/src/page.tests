@@ -1,0 +1,32 @@
+// Helpers for page tests. Places are in the picture's millimeters, where the block's bottom left
+// corner is at (60, 304).
+import test_tabs { BrowserTab, TestColor, css, open_tab }
+import ./geometry { xy }
+
+pub fn open_lab() -> BrowserTab {
+  tab = open_tab("/")
+  tab.set_frame_rate(4)
+  tab
+}
+
+pub fn pixels(tab: BrowserTab, millimeters: F64) -> F64 {
+  millimeters * tab.bounding_box(css("canvas")).width / 520.0
+}
+
+pub fn point_at(tab: BrowserTab, x: F64, y: F64) {
+  tab.point_at(css("canvas"), pixels(tab, x), pixels(tab, y))
+}
+
+pub fn color_at(tab: BrowserTab, x: F64, y: F64) -> TestColor {
+  tab.color_at(css("canvas"), pixels(tab, x), pixels(tab, y))
+}
+
+// Whether there's red syrup within a couple of millimeters.
+pub fn shows_syrup(tab: BrowserTab, x: F64, y: F64) -> Bool {
+  [xy(0.0, 0.0), xy(-1.2, 1.0), xy(1.2, -1.0)].any(offset => {
+    color = color_at(tab, x + offset.x, y + offset.y)
+    color.r > 120 and color.g < 70
+  })
+}
+
+pub fn settings(tab: BrowserTab) -> List<Text> { tab.texts(css(".setting")) }
