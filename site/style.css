@@ -63,6 +63,7 @@ canvas.slidable { cursor: ew-resize }
 .inject.pumping { box-shadow: 0 0 1.1rem var(--syrup) }
 
 .slider { display: grid; grid-template-columns: 5.6rem 1fr 4.2rem; align-items: center; gap: 0.4rem }
+.slider > * { grid-area: auto }
 
 /* A slider has no fill, since a paddle's rests in the middle. */
 .slider input {
@@ -91,6 +92,20 @@ canvas.slidable { cursor: ew-resize }
 }
 
 .setting { text-align: end; font-weight: 400; font-variant-numeric: tabular-nums; color: var(--muted-foreground) }
+
+h2 { font: 600 0.72rem var(--font-sans); letter-spacing: 0.08em; text-transform: uppercase; color: #c2aab2 }
+.panel h2 { display: flex; justify-content: space-between }
+.panel h2 span { font-weight: 400; letter-spacing: 0; text-transform: none; font-size: 0.8rem }
+
+.account { display: grid; gap: 0.3rem; --tone: var(--syrup) }
+.account.glitter { --tone: var(--amber) }
+.account p { display: flex; justify-content: space-between; font-size: 0.85rem; color: #c2aab2 }
+.account b { color: #fff; font-variant-numeric: tabular-nums }
+.account .erupted b { color: var(--tone) }
+
+.bar { display: flex; height: 0.45rem; overflow: hidden; border-radius: 1rem; background: #3a2832 }
+.bar .inside { background: #e9dfe4 }
+.bar .erupted { background: var(--tone) }
 
 @media (max-width: 52rem) {
   .lab { width: auto; padding: 0 0.6rem 1rem }

@@ -1,4 +1,5 @@
 import ./controls { Controls }
+import ./ledger { Ledger }
 import ./stage { Stage }
 
 view Page() {
@@ -10,6 +11,7 @@ view Page() {
       <div class="stage"><Stage/></div>
       <div class="panel">
         <Controls/>
+        <Ledger/>
       </div>
     </main>
   </div>

@@ -1,5 +1,5 @@
-import test_tabs { wait }
-import ./page { open_lab, shows_syrup }
+import test_tabs { css, wait }
+import ./page { ledger, open_lab, point_at, shows_syrup }
 
 with test_tabs
 
@@ -10,4 +10,41 @@ test "a shot shows as a red crack above the needle" {
   tab.click("Inject")
   wait(1.5s)
   expect shows_syrup(tab, 210.0, 260.0)
+}
+
+test "the count follows two shots from the syringe, through the block and out of the top" {
+  tab = open_lab()
+  expect ledger(tab, "syrup") == ["0", "0", "0"]
+  tab.double_click("Inject")
+  wait(3s)
+  expect ledger(tab, "syrup") == ["60", "60", "0"] and ledger(tab, "glitter") == ["30", "30", "0"]
+  expect tab.texts(css(".account h2 span")) == ["840 in the syringe", "420 in the syringe"]
+  expect not shows_syrup(tab, 206.0, 60.0)
+  wait(10s)
+  expect ledger(tab, "syrup") == ["60", "0", "60"] and ledger(tab, "glitter") == ["30", "0", "30"]
+  expect shows_syrup(tab, 206.0, 60.0)
+}
+
+test "holding the button or the syringe goes on injecting until it's let go" {
+  tab = open_lab()
+  wait(500ms)
+  if each(true, false) { tab.hover("Inject") } else { point_at(tab, 320.0, 356.0) }
+  tab.pointer_down()
+  wait(3s)
+
+  // The pointer has slipped off by the time it's lifted.
+  point_at(tab, 260.0, 150.0)
+  tab.pointer_up()
+  wait(2s)
+  expect ledger(tab, "syrup")[0] == "90"
+}
+
+test "Enter on the button gives one shot, even if it's held down" {
+  tab = open_lab()
+  tab.focus("Inject")
+  tab.key_down("enter")
+  tab.key_repeat("enter")
+  tab.key_up("enter")
+  wait(3s)
+  expect ledger(tab, "syrup")[0] == "30"
 }

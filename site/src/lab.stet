@@ -1,12 +1,14 @@
 // The page's state: the bench, and the clock that runs it.
 import ./bench { Bench, needle_margin }
 import ./geometry { Vector }
+import ./spray { Spray }
 import ./parts { Side }
 import ./picture/shape { Shape }
 import ./gelatin { Gelatin, Layer }
 import ./grip { Paddles, tick_seconds }
 
 pub var bench = Bench(Gelatin { layers: [Layer { left: 230.0, right: 350.0, y: 140.0 }] }, 900, 150)
+pub var spray = Spray()
 
 // Time that has passed, but doesn't yet make a whole tick.
 var spare_seconds = 0.0
@@ -18,7 +20,8 @@ pub fn pass_time(seconds: F64) {
   // Rounding to the nearest tick gives a steady one per frame on a 60 Hz screen.
   while @spare_seconds >= tick_seconds / 2.0 {
     @spare_seconds -= tick_seconds
-    _ = @bench.tick()
+    for spurt in @bench.tick() { @spray.add(spurt) }
+    @spray.tick()
   }
 }
 

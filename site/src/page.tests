@@ -29,4 +29,7 @@ pub fn shows_syrup(tab: BrowserTab, x: F64, y: F64) -> Bool {
   })
 }
 
+// The drops or flecks that have been injected, are inside and have erupted.
+pub fn ledger(tab: BrowserTab, name: Str) -> List<Text> { tab.texts(css(".account.{name} b")) }
+
 pub fn settings(tab: BrowserTab) -> List<Text> { tab.texts(css(".setting")) }

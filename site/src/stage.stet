@@ -24,7 +24,7 @@ fn animate(canvas: HTMLCanvasElement) {
   var last_frame = await Window.next_frame()
   loop {
     fit_to_screen(canvas)
-    scene.draw(pen, lab.bench)
+    scene.draw(pen, lab.bench, lab.spray)
     now = await Window.next_frame()
     lab.pass_time((now - last_frame) / 1000.0)
     last_frame = now

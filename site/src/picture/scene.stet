@@ -4,12 +4,14 @@ import ../bench { Bench }
 import ../parts { Side }
 import ./tools
 import ./jelly
+import ./eruption
+import ../spray { Spray }
 import ./drawing { Pen }
 import ./room
 import ./shape { Shape, picture_width }
 import ./syrup
 
-pub fn draw(pen: Pen, bench: Bench) {
+pub fn draw(pen: Pen, bench: Bench, spray: Spray) {
   scale = F64(pen.canvas.width) / picture_width
   pen.set_transform(scale, 0, 0, scale, 0, 0)
   pen.line_cap = :round
@@ -19,6 +21,7 @@ pub fn draw(pen: Pen, bench: Bench) {
 
   room.draw_room(pen)
   draw_block(pen, shape, bench, seconds)
+  eruption.draw_eruption(pen, shape, bench.block.vents, spray, seconds)
   room.draw_stand(pen)
   for side in Side.all { tools.draw_paddle(pen, shape, side) }
   tools.draw_needle(pen, bench)

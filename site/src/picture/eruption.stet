@@ -1,0 +1,83 @@
+// What has come out of the top: a mound of syrup at each vent, with its fountain and its glitter.
+import browser
+import ../cargo { Cargo }
+import ../geometry { Vector, block_height, block_width, xy }
+import ../spray { Spray }
+import ./drawing { Pen, add_circle, add_segment, fill, linear, scatter, stroke, trace_line }
+import ./shape { Shape, origin }
+import ./syrup { draw_fleck }
+
+// The depth of the syrup at each millimeter along the top. A mound spreads as it grows, and levels
+// off so that it never leaves the picture.
+fn depths(vents: Map<Int, Cargo>) -> List<F64> {
+  var piled = List.filled(401, 0.0)
+  for vent, spill in vents {
+    size = F64(spill.syrup).sqrt()
+    for x, edit depth in piled {
+      reach = F64(x - vent) / (5.0 + 2.1 * size)
+      if reach.abs() < 2.0 { depth += 2.3 * size * (1.0 - reach.abs() / 2.0).powi(2) }
+    }
+  }
+
+  piled.map(depth => 34.0 * (depth / 34.0).tanh())
+}
+
+fn above_top(shape: Shape, x: F64, height: F64) -> Vector {
+  shape.place(xy(x, block_height)) - xy(0.0, height)
+}
+
+pub fn draw_eruption(pen: Pen, shape: Shape, vents: Map<Int, Cargo>, spray: Spray, seconds: F64) {
+  piled = depths(vents)
+  for vent, spill in vents { draw_dribbles(pen, shape, vent, spill.syrup) }
+
+  // A drop is drawn as a streak, which is longer the faster it goes.
+  pen.begin_path()
+  for drop in spray.drops {
+    place = above_top(shape, drop.point.x, drop.point.y)
+    add_segment(pen, place, place + xy(-drop.velocity.x, drop.velocity.y) * 0.03)
+  }
+
+  stroke(pen, "#f5304a", 2.4)
+  draw_mounds(pen, shape, piled)
+  for i, fleck in spray.flecks {
+    depth = piled[fleck.point.x.to_int_clamped(0, 400)]
+    rest = scatter(i, 10) * max(depth, 8.0)
+    draw_fleck(pen, above_top(shape, fleck.point.x, rest + fleck.point.y), i, seconds)
+  }
+}
+
+fn draw_mounds(pen: Pen, shape: Shape, piled: [F64]) {
+  skyline = List.filled_by(piled.size, x => above_top(shape, F64(x), piled[x]))
+  hem = List.filled_by(piled.size, x => above_top(shape, F64(x), -min(piled[x], 2.2)))
+  top = origin - xy(0.0, block_height)
+  shading = [(0.0, "#ff5a52"), (0.6, "#d8142f"), (1.0, "#a8071f")]
+  pen.fill_style = linear(pen, top - xy(0.0, 26.0), top, shading)
+  trace_line(pen, skyline + hem.reversed())
+  pen.fill()
+
+  // The slopes that face left catch the light.
+  pen.begin_path()
+  for x in 1..piled.size {
+    if piled[x] > 4.0 and piled[x] > piled[x - 1] + 0.1 {
+      add_segment(pen, skyline[x - 1] + xy(0.6, 1.4), skyline[x] + xy(0.6, 1.4))
+    }
+  }
+
+  stroke(pen, "rgb(255 205 195 / 0.6)", 0.9)
+}
+
+// Once there's enough syrup, it runs over the edge and down the front.
+fn draw_dribbles(pen: Pen, shape: Shape, vent: Int, drops: Int) {
+  for dribble in 0..4 {
+    length = (F64(drops).sqrt() - 3.0 - 1.5 * F64(dribble)) * (0.9 + 1.3 * scatter(vent, dribble))
+    if length <= 0.0 { continue }
+    offset = (5.0 + 4.0 * F64(dribble)) * (if dribble % 2 == 0 { 1.0 } else { -1.0 })
+    start = xy((F64(vent) + offset).clamp(3.0, block_width - 3.0), block_height - 1.0)
+    end = shape.place(start - xy(0.0, length))
+    trace_line(pen, [shape.place(start), end])
+    stroke(pen, "#b00a23", 2.2)
+    pen.begin_path()
+    add_circle(pen, end, 1.7)
+    fill(pen, "#b00a23")
+  }
+}
