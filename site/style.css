@@ -107,8 +107,17 @@ h2 { font: 600 0.72rem var(--font-sans); letter-spacing: 0.08em; text-transform:
 .bar .inside { background: #e9dfe4 }
 .bar .erupted { background: var(--tone) }
 
+.reading { display: grid; grid-template-columns: 4rem 1fr 2rem; align-items: center; line-height: 1 }
+.reading b { text-align: end; font-variant-numeric: tabular-nums }
+.reading .bar div { background: #a8919b; transition: width 0.2s linear }
+.growing h2 + .reading .bar div { background: var(--syrup) }
+
+.caption { padding: 0.7rem 0.5rem 0; text-align: center; font-size: 1rem; color: #d9c6cc }
+.caption strong { color: var(--amber) }
+
 @media (max-width: 52rem) {
   .lab { width: auto; padding: 0 0.6rem 1rem }
   h1 { font-size: 1.1rem }
+  .caption { min-height: 3.3rem; font-size: 0.875rem }
   main { grid-template-columns: minmax(0, 1fr); gap: 0.6rem }
 }

@@ -1,5 +1,6 @@
 import ./controls { Controls }
 import ./ledger { Ledger }
+import ./gauge { Caption, Gauge }
 import ./stage { Stage }
 
 view Page() {
@@ -8,9 +9,10 @@ view Page() {
       <h1>"Magma in a Gelatin Block"</h1>
     </header>
     <main>
-      <div class="stage"><Stage/></div>
+      <div class="stage"><Stage/><Caption/></div>
       <div class="panel">
         <Controls/>
+        <Gauge/>
         <Ledger/>
       </div>
     </main>

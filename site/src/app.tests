@@ -48,3 +48,23 @@ test "Enter on the button gives one shot, even if it's held down" {
   wait(3s)
   expect ledger(tab, "syrup")[0] == "30"
 }
+
+test "the gauge and the caption follow a crack that a squeeze brings to a stop" {
+  tab = open_lab()
+  expect tab.texts(css(".reading b")) == ["–", "–"] and tab.is_visible("Ready.")
+  tab.click("Inject")
+  wait(3s)
+
+  // An upright crack of 30 drops is driven by about 108, and gets 16 more from slump and buoyancy.
+  [stress, strength] =
+    tab.texts(css(".reading b")).filter_map(it => it.to_int()) else panic("no reading")
+  expect 120 <= stress <= 128 and strength == 100
+  expect tab.is_visible("Rising.") and tab.is_visible("it grows")
+
+  // A full squeeze takes 50 of that away.
+  tab.type("Left paddle", "100")
+  tab.type("Right paddle", "100")
+  wait(6s)
+  expect tab.texts(css(".reading b"))[0].to_int() is some(70..=78)
+  expect tab.is_visible("Stalled.") and tab.is_visible("the gelatin holds")
+}

@@ -1,13 +1,21 @@
 // The block and everything in it. Its claims are the rule of counting: all the syrup and glitter
 // that's been injected is either inside the block or erupted.
 import ./cargo { Cargo }
-import ./crack { Crack, End, needle_height }
+import ./crack { Crack }
+import ./fracture { Opening }
 import ./gelatin { Gelatin }
 import ./geometry { block_height, block_width }
 import ./grip { tick_seconds }
 
 // A crack, and how soon it next tries to grow.
-pub data Pocket { crack: Crack, pace: F64 = slowest_pace, progress: F64 = 0.0 }
+pub data Pocket {
+  crack: Crack,
+  pace: F64 = slowest_pace,
+  progress: F64 = 0.0,
+  last_step: Opening? = none,
+  // How long it's been since that step.
+  still_ticks: Int = 0,
+}
 
 // Paces are in millimeters a second.
 const slowest_pace = 13.0
@@ -67,7 +75,7 @@ pub fn Block.inject(edit self, needle_x: F64, dose: Cargo) {
 }
 
 fn is_on_needle(crack: Crack, needle_x: F64) -> Bool {
-  crack.point(:tail).x == needle_x and crack.point(:tail).y == needle_height
+  crack.is_plugged() and crack.point(:tail).x == needle_x
 }
 
 pub fn has_surfaced(crack: Crack) -> Bool { crack.point(crack.upper_end()).y >= block_height }
@@ -136,25 +144,24 @@ fn advance(edit pocket: Pocket, gelatin: Gelatin) -> Crack? {
   claim syrup_in(pocket) + (result?.cargo.syrup else 0) == syrup_in(old pocket)
   claim glitter_in(pocket) + (result?.cargo.glitter else 0) == glitter_in(old pocket)
 
+  pocket.still_ticks += 1
   pocket.progress += pocket.pace * tick_seconds
-  edit crack = pocket.crack
   if pocket.progress < 1.0 { return none }
   pocket.progress -= 1.0
-  if crack.cargo.is_empty() or has_surfaced(crack) { return none }
+  pocket.pace = slowest_pace
+  if pocket.crack.cargo.is_empty() or has_surfaced(pocket.crack) { return none }
 
-  // The needle plugs a tail that's still on it.
-  tail_ease = if crack.point(:tail).y == needle_height {
-    0
-  } else {
-    grow(edit crack, :tail, gelatin)
+  if not pocket.crack.is_plugged() and pocket.crack.grow(:tail, gelatin) is some(step) {
+    pocket.note(step)
   }
 
-  head_ease = grow(edit crack, :head, gelatin)
-  pocket.pace = min(slowest_pace + F64(max(head_ease, tail_ease)) / 3500.0, fastest_pace)
-  if head_ease > 0 and crack.has_elbow() { crack.split_off_head() } else { none }
+  pocket.note(try pocket.crack.grow(:head, gelatin))
+  if pocket.crack.has_elbow() { pocket.crack.split_off_head() } else { none }
 }
 
-// Returns how easily the end grew, or 0 if it didn't.
-fn grow(edit crack: Crack, end: End, gelatin: Gelatin) -> Int {
-  crack.grow(end, gelatin)?.ease() else 0
+// The more easily a crack has opened, the sooner it tries again.
+fn Pocket.note(edit self, step: Opening) {
+  @pace = min(slowest_pace + F64(step.ease()) / 3500.0, fastest_pace)
+  @last_step = step
+  @still_ticks = 0
 }

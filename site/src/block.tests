@@ -1,3 +1,4 @@
+import ./crack { needle_height }
 import ./gelatin { Layer }
 import ./geometry { Vector, xy }
 import ./grip { Paddles, ticks_per_second }

@@ -29,6 +29,9 @@ fn Crack.inward(self, end: End, steps: Int) -> Vector {
   if end == :tail { @path[steps] } else { @path[@path.size - 1 - steps] }
 }
 
+// A tail that's still in the needle's hole doesn't grow.
+pub fn Crack.is_plugged(self) -> Bool { @point(:tail).y == needle_height }
+
 pub fn Crack.length(self) -> F64 { F64(@path.size - 1) }
 pub fn Crack.middle(self) -> Vector { @path[@path.size / 2] }
 

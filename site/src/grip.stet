@@ -78,5 +78,5 @@ pub fn Grip.stress_at(self, point: Vector) -> Stress {
 fn thumb_stress(thumb: Vector, point: Vector) -> Stress {
   reach = distance(thumb, point) / 40.0
   spokes = Stress.favoring(direction(thumb, point), 70.0 * reach / (1.0 + reach * reach))
-  spokes + Stress.pressure(60.0 / (1.0 + 40.0 * reach.powi(4)))
+  spokes + Stress.pressure(90.0 / (1.0 + 40.0 * reach.powi(4)))
 }

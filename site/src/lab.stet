@@ -2,6 +2,7 @@
 import ./bench { Bench, needle_margin }
 import ./geometry { Vector }
 import ./spray { Spray }
+import ./report { Report, report_on }
 import ./parts { Side }
 import ./picture/shape { Shape }
 import ./gelatin { Gelatin, Layer }
@@ -9,6 +10,10 @@ import ./grip { Paddles, tick_seconds }
 
 pub var bench = Bench(Gelatin { layers: [Layer { left: 230.0, right: 350.0, y: 140.0 }] }, 900, 150)
 pub var spray = Spray()
+
+// The report would be too jumpy to read if it followed every tick.
+const ticks_between_reports = 12
+pub var report = Report { activity: :waiting }
 
 // Time that has passed, but doesn't yet make a whole tick.
 var spare_seconds = 0.0
@@ -22,6 +27,7 @@ pub fn pass_time(seconds: F64) {
     @spare_seconds -= tick_seconds
     for spurt in @bench.tick() { @spray.add(spurt) }
     @spray.tick()
+    if @bench.ticks % ticks_between_reports == 0 { @report = report_on(@bench.block) }
   }
 }
 

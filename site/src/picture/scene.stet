@@ -4,6 +4,7 @@ import ../bench { Bench }
 import ../parts { Side }
 import ./tools
 import ./jelly
+import ./grain
 import ./eruption
 import ../spray { Spray }
 import ./drawing { Pen }
@@ -38,6 +39,7 @@ fn draw_block(pen: Pen, shape: Shape, bench: Bench, seconds: F64) {
   jelly.draw_body(pen, shape)
   jelly.draw_bubbles(pen, shape)
   for layer in gelatin.layers { jelly.draw_layer(pen, shape, layer) }
+  grain.draw_grain(pen, shape, gelatin)
   jelly.draw_scars(pen, shape, gelatin.scars, "rgb(190 70 40 / 0.4)")
   jelly.draw_gloss(pen, shape)
   for pocket in bench.block.pockets { syrup.draw_crack(pen, shape, pocket.crack, seconds) }
