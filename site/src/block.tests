@@ -104,6 +104,15 @@ test "stretching the block lets a crack split a stiff layer" {
   expect 190 < vent_after(edit block, paddles: Paddles { left: -100, right: -100 }) < 210
 }
 
+test "stretching the block lets a sill break out through its roof" {
+  var block = Block(Gelatin { layers: [Layer { left: 0.0, right: 400.0, y: 130.0 }] })
+  pump(edit block, each(30, 150))
+  run(edit block, 15)
+  expect block.erupted().is_empty()
+  run(edit block, 25, paddles: Paddles { left: -100, right: -100 })
+  expect block.inside().is_empty()
+}
+
 test "a later crack follows a scar with no steering, and one that starts far from it doesn't" {
   var block = Block(Gelatin {})
   steered = vent_after(edit block, paddles: Paddles { left: -25, right: 25 })

@@ -54,8 +54,15 @@ pub fn Crack.lower_end(self) -> End {
 // its pressure with it.
 pub fn Crack.drive(self, end: End) -> F64 {
   pressure = min(600.0 * F64(@cargo.syrup) / (@length() * @length().sqrt()), 260.0)
-  lift = 0.175 * @length() * @rise(end) / (@rise(end).abs() + 8.0).sqrt()
-  pressure + max(min(lift, pressure), -pressure)
+  lift = min(0.175 * @length() * @height() / (@height() + 8.0).sqrt(), pressure)
+  if end == @upper_end() { pressure + lift } else { pressure - lift }
+}
+
+// How far the syrup has to float. A sill that has turned up at both ends is measured from its
+// middle, so that it drains into one of them and doesn't hang between the two.
+fn Crack.height(self) -> F64 {
+  top = @upper_end()
+  max(@rise(top), @point(top).y - @middle().y - 2.0)
 }
 
 pub fn Crack.tip(self, end: End) -> Tip {

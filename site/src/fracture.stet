@@ -34,7 +34,7 @@ pub fn opening(tip: Tip, spot: Spot, turn: Turn) -> Opening? {
 
   // The syrup is lighter than the gelatin, so it leans a little upward, and is loath to sink.
   buoyancy = heading.y * (if heading.y > 0.0 { 8.0 } else { 150.0 })
-  stress = tip.drive * share_of_drive(turn) + spot.stress.pull_across(heading) + buoyancy
+  stress = tip.drive * share_of_drive(turn) + spot.stress_at(to).pull_across(heading) + buoyancy
   Opening { to, stress: thousandths(stress), strength: thousandths(spot.strength(to, heading)) }
 }
 

@@ -62,14 +62,21 @@ pub fn Gelatin.stress_at(self, point: Vector) -> Stress {
 
 // All that a crack's tip feels where it stands. It's looked up once, and then asked about each way
 // that the crack could turn.
-pub data Spot { stress: Stress, layer: Layer? = none, trail: Trail? = none }
+pub data Spot { stress: Stress, squeeze: F64 = 0.0, layer: Layer? = none, trail: Trail? = none }
 
 pub fn Gelatin.spot_at(self, point: Vector, heading: Vector) -> Spot {
   Spot {
     stress: @stress_at(point),
+    squeeze: @grip.squeeze,
     layer: @nearest_layer(point),
     trail: @scars.trail_from(point, heading),
   }
+}
+
+// The stress that a step to `point` meets. A stiff layer bears most of a squeeze or a stretch.
+pub fn Spot.stress_at(self, point: Vector) -> Stress {
+  is_in_layer = material_beside(@layer, point) == :stiff
+  if is_in_layer { @stress + Stress { xx: -95.0 * @squeeze } } else { @stress }
 }
 
 // What it takes to split the gelatin as far as `point`, going along `heading`.
