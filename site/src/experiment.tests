@@ -1,0 +1,104 @@
+import ./bench { run }
+import ./goal { Outcome }
+import ./grip { Paddles }
+
+fn start(experiment: Experiment, shots: Int, needle_x: NeedleX? = none) -> Bench {
+  var bench = lay_out(experiment, :plain)
+  bench.move_needle(needle_x else experiment.needle_x)
+  for _ in 0..shots { bench.shoot() }
+  bench
+}
+
+fn outcome(experiment: Experiment, bench: Bench) -> Outcome {
+  (goal_of(experiment) else panic("no goal")).outcome(bench)
+}
+
+const stretch = Paddles { left: -100, right: -100 }
+
+test "no experiment is solved just by injecting" {
+  experiment = Experiment.all[each(1..Experiment.all.size)]
+  var bench = start(experiment, each(1, 2, 3, 8))
+  for _ in 0..40 {
+    run(edit bench, 1.0)
+    expect outcome(experiment, bench) != :reached
+  }
+}
+
+test "Steer is solved by pushing the right paddle part of the way in" {
+  var bench = start(:steer, each(1, 2, 3))
+  bench.paddles.right = 40
+  run(edit bench, 25.0)
+  expect outcome(:steer, bench) == :reached
+}
+
+test "Thumb is solved by pressing under the flags, and letting go" {
+  var bench = start(:thumb, each(1, 2, 3))
+  bench.thumb = xy(135.0, 215.0)
+  run(edit bench, 20.0)
+  bench.thumb = none
+  run(edit bench, 10.0)
+  expect outcome(:thumb, bench) == :reached
+}
+
+test "Sill is solved by filling it from under the middle of the layer" {
+  var bench = start(:sill, 6, needle_x: each(200, 215, 230))
+  var longest = 0
+  for _ in 0..80 {
+    run(edit bench, 0.2)
+    longest = max(longest, Goal.sill(20).progress(bench.block))
+  }
+
+  expect 20 <= longest <= 27
+}
+
+test "Lid is solved by stretching, even after the syrup has pooled" {
+  var bench = start(:lid, each(2, 6))
+  run(edit bench, each(0.0, 15.0))
+  bench.paddles = stretch
+  run(edit bench, 25.0)
+  expect outcome(:lid, bench) == :reached
+}
+
+test "Shake is solved by jiggling again and again" {
+  var bench = start(:shake, 1)
+  for _ in 0..30 {
+    bench.jiggle()
+    run(edit bench, 1.0)
+  }
+
+  expect outcome(:shake, bench) == :reached
+}
+
+test "Scars is solved from the foot of one scar, and not from the others or from under the flags" {
+  needle_x: NeedleX = each(70, 112, 118, 165, 245, 360)
+  var bench = start(:scars, each(1, 2), needle_x: needle_x)
+  run(edit bench, 25.0)
+  expect (outcome(:scars, bench) == :reached) == (needle_x is 112 | 118)
+}
+
+test "Diamonds is solved by leading a crack between the layers, and then stretching" {
+  var bench = start(:diamonds, 4)
+  bench.paddles.right = 80
+  bench.thumb = xy(300.0, 150.0)
+  while not bench.block.pockets.any(pocket => pocket.crack.point(:head).x > 280.0)
+      and bench.seconds() < 30.0 {
+    run(edit bench, 0.2)
+  }
+
+  bench.thumb = none
+  bench.paddles = stretch
+  run(edit bench, 15.0)
+  expect outcome(:diamonds, bench) == :reached
+}
+
+test "a goal is out of reach just when too little glitter is left" {
+  // Each shot has 15 flecks, and misses. The fifth is the syringe's last.
+  var bench = start(:steer, 4)
+  run(edit bench, 20.0)
+  expect outcome(:steer, bench) == :open
+  bench.shoot()
+  run(edit bench, 3.0)
+  expect outcome(:steer, bench) == :open
+  run(edit bench, 20.0)
+  expect outcome(:steer, bench) == :out_of_reach
+}

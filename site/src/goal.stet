@@ -1,0 +1,53 @@
+// What an experiment asks for, and how near a bench is to it.
+import ./bench { Bench }
+import ./block { Block }
+import ./crack { Crack }
+import ./gelatin { Gelatin }
+
+// A stretch of the top, in millimeters from the left side. It includes both ends.
+pub data Target { from: Int, to: Int }
+
+pub type Goal = spill(flecks: Int, target: Target) | sill(centimeters: Int)
+
+pub type Outcome = open | reached | out_of_reach
+
+pub fn Goal.needed(self) -> Int {
+  match self {
+    :spill(flecks, _) => flecks
+    :sill(centimeters) => centimeters
+  }
+}
+
+pub fn Goal.progress(self, block: Block) -> Int {
+  match self {
+    :spill(_, target) => flecks_on(target, block)
+    :sill(_) =>
+      (block.pockets.map(pocket => sill_length(pocket.crack, block.gelatin)).max() else 0) / 10
+  }
+}
+
+// Glitter counts by the vent that it came out of, wherever it then flutters down.
+fn flecks_on(target: Target, block: Block) -> Int {
+  var flecks = 0
+  for vent, spill in block.vents {
+    if target.from <= vent <= target.to { flecks += spill.glitter }
+  }
+
+  flecks
+}
+
+// How many millimeters of a crack lie along a stiff layer.
+fn sill_length(crack: Crack, gelatin: Gelatin) -> Int {
+  crack.path[1..].count(point => gelatin.material_at(point) == :seam)
+}
+
+pub fn Goal.outcome(self, bench: Bench) -> Outcome {
+  progress = @progress(bench.block)
+  if progress >= @needed() { return :reached }
+  is_hopeless = match self {
+    :spill(flecks, _) => progress + bench.syringe.glitter + bench.block.inside().glitter < flecks
+    :sill(_) => bench.syringe.is_empty() and bench.block.inside().is_empty()
+  }
+
+  if is_hopeless { :out_of_reach } else { :open }
+}
