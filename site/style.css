@@ -7,6 +7,7 @@
   --surface: #261922;
   --line: #463039;
   --amber: #ffc968;
+  --solved: #52e0a0;
   --syrup: #f0384f;
   --font-heading: "Iowan Old Style", "Palatino Linotype", Palatino, Georgia, serif;
 }
@@ -24,9 +25,9 @@ body { background: var(--room) }
 }
 
 .lab > header { display: flex; align-items: center; gap: 0.5rem; min-height: 3.75rem }
-h1 { margin-inline-end: auto; font-size: 1.5rem; font-weight: 600; color: var(--amber) }
+h1 { margin: 0 auto 0 0; white-space: nowrap; font-size: 1.5rem; font-weight: 600; color: var(--amber) }
 
-main {
+.bench {
   display: grid;
   grid-template-columns: var(--stage-width) var(--panel-width);
   gap: 1rem;
@@ -63,6 +64,7 @@ canvas.slidable { cursor: ew-resize }
 .inject.pumping { box-shadow: 0 0 1.1rem var(--syrup) }
 
 .slider { display: grid; grid-template-columns: 5.6rem 1fr 4.2rem; align-items: center; gap: 0.4rem }
+.slider:has(:disabled) input { opacity: 0.4 }
 .slider > * { grid-area: auto }
 
 /* A slider has no fill, since a paddle's rests in the middle. */
@@ -94,9 +96,10 @@ canvas.slidable { cursor: ew-resize }
 .setting { text-align: end; font-weight: 400; font-variant-numeric: tabular-nums; color: var(--muted-foreground) }
 
 h2 { font: 600 0.72rem var(--font-sans); letter-spacing: 0.08em; text-transform: uppercase; color: #c2aab2 }
-.panel h2 { display: flex; justify-content: space-between }
+.panel h2 { margin: 0; display: flex; align-items: baseline; justify-content: space-between }
 .panel h2 span { font-weight: 400; letter-spacing: 0; text-transform: none; font-size: 0.8rem }
 
+.account + .account { margin-top: 0.35rem }
 .account { display: grid; gap: 0.3rem; --tone: var(--syrup) }
 .account.glitter { --tone: var(--amber) }
 .account p { display: flex; justify-content: space-between; font-size: 0.85rem; color: #c2aab2 }
@@ -115,9 +118,36 @@ h2 { font: 600 0.72rem var(--font-sans); letter-spacing: 0.08em; text-transform:
 .caption { padding: 0.7rem 0.5rem 0; text-align: center; font-size: 1rem; color: #d9c6cc }
 .caption strong { color: var(--amber) }
 
+[role=tablist] { min-width: 0; overflow-x: auto; border: 0; box-shadow: none; scrollbar-width: none }
+[role=tab] { flex: none }
+.solved { position: relative; display: inline-flex; color: var(--solved) }
+
+.brief header { display: flex; align-items: center; justify-content: space-between; margin-block: -0.2rem }
+.brief h2 { font: 600 1.25rem var(--font-heading); letter-spacing: 0; text-transform: none; color: #fff }
+.brief header button { margin-inline-end: -0.45rem }
+.brief > p { min-height: 3lh; color: #e6d7dc }
+.brief strong { color: var(--solved) }
+.panel > .reached { border-color: var(--solved) }
+.panel > .out_of_reach { border-color: var(--amber) }
+.out_of_reach header button { color: var(--amber) }
+
+.goal { display: flex; align-items: center; gap: 0.7rem; min-height: 2rem; font-size: 0.85rem; color: #c2aab2 }
+.goal > div { flex: 1; display: grid; gap: 0.2rem }
+.goal .bar div { background: #4fb8ff }
+.reached .goal .bar div { background: var(--solved) }
+.goal button { border: 0; background: var(--solved); color: #0c2b1e }
+
+.brief .segmented { display: flex; width: 100%; background: var(--room) }
+.brief .segmented button { flex: 1 1 auto; padding-inline: 0.4rem }
+.brief .segmented [aria-pressed=true] { background: var(--line) }
+
 @media (max-width: 52rem) {
   .lab { width: auto; padding: 0 0.6rem 1rem }
   h1 { font-size: 1.1rem }
   .caption { min-height: 3.3rem; font-size: 0.875rem }
-  main { grid-template-columns: minmax(0, 1fr); gap: 0.6rem }
+  .lab > header { flex-wrap: wrap; gap: 0; padding-block: 0.5rem }
+  [role=tablist] { order: 1; width: 100% }
+  .bench { grid-template-columns: minmax(0, 1fr); gap: 0.6rem }
+  .panel { display: contents }
+  .brief { order: -1 }
 }

@@ -1,20 +1,28 @@
+import widgets/tabs
+import widgets/toasts
+import ./card { Card, ExperimentTabs }
 import ./controls { Controls }
-import ./ledger { Ledger }
 import ./gauge { Caption, Gauge }
+import ./ledger { Ledger }
 import ./stage { Stage }
 
 view Page() {
   <div class="lab dark">
     <header>
       <h1>"Magma in a Gelatin Block"</h1>
+      <ExperimentTabs/>
     </header>
     <main>
-      <div class="stage"><Stage/><Caption/></div>
-      <div class="panel">
-        <Controls/>
-        <Gauge/>
-        <Ledger/>
-      </div>
+      <tabs.Panel id="experiments" class="bench">
+        <div class="stage"><Stage/><Caption/></div>
+        <div class="panel">
+          <Card/>
+          <Controls/>
+          <Gauge/>
+          <Ledger/>
+        </div>
+      </tabs.Panel>
     </main>
+    <toasts.ToastList/>
   </div>
 }

@@ -18,7 +18,7 @@ test "the count follows two shots from the syringe, through the block and out of
   tab.double_click("Inject")
   wait(3s)
   expect ledger(tab, "syrup") == ["60", "60", "0"] and ledger(tab, "glitter") == ["30", "30", "0"]
-  expect tab.texts(css(".account h2 span")) == ["840 in the syringe", "420 in the syringe"]
+  expect tab.texts(css(".account h2 span")) == ["1140 in the syringe", "570 in the syringe"]
   expect not shows_syrup(tab, 206.0, 60.0)
   wait(10s)
   expect ledger(tab, "syrup") == ["60", "0", "60"] and ledger(tab, "glitter") == ["30", "0", "30"]

@@ -51,10 +51,13 @@ view PaddleSlider(side: Side, name: Str) {
       min="-100"
       max="100"
       step="5"
+      disabled={not lab.can_use(:paddles)}
       value={@push}
       on.input={lab.push_paddle(side, value)}
     />
-    <span class="setting">{describe_push(@push)}</span>
+    <span class="setting">
+      if lab.can_use(:paddles) { {describe_push(@push)} } else { "locked" }
+    </span>
   </label>
 }
 
@@ -74,10 +77,12 @@ view NeedleSlider() {
       aria-valuetext={@centimeters}
       min={needle_margin}
       max={400 - needle_margin}
-      disabled={lab.bench.is_pumping()}
+      disabled={lab.bench.is_pumping() or not lab.can_use(:needle)}
       value={@x}
       on.input={lab.move_needle(value)}
     />
-    <span class="setting">{@centimeters}</span>
+    <span class="setting">
+      if lab.can_use(:needle) { {@centimeters} } else { "locked" }
+    </span>
   </label>
 }

@@ -2,7 +2,7 @@
 import ./bench { Bench, NeedleX }
 import ./gelatin { Gelatin, Layer }
 import ./geometry { Vector, block_height, direction, xy }
-import ./goal { Goal, Target }
+import ./goal { Goal, Target, whole_top }
 import ./scars { Scars, Stitch }
 
 pub table Experiment | title: Str  | drops: Size | needle_x: NeedleX {
@@ -30,15 +30,13 @@ pub table allows(experiment: Experiment, tool: Tool) -> Bool {
   _                | _                  => false
 }
 
-const anywhere = Target { from: 0, to: 400 }
-
 pub table goal_of(experiment: Experiment) -> Goal? {
   :free_play => none
   :steer     => some(:spill(15, Target { from: 270, to: 330 }))
   :thumb     => some(:spill(15, Target { from: 110, to: 150 }))
   :sill      => some(:sill(20))
-  :lid       => some(:spill(20, anywhere))
-  :shake     => some(:spill(8, anywhere))
+  :lid       => some(:spill(20, whole_top))
+  :shake     => some(:spill(8, whole_top))
   :scars     => some(:spill(15, Target { from: 230, to: 260 }))
   :diamonds  => some(:spill(50, Target { from: 280, to: 320 }))
 }

@@ -7,9 +7,16 @@ import ./gelatin { Gelatin }
 // A stretch of the top, in millimeters from the left side. It includes both ends.
 pub data Target { from: Int, to: Int }
 
+pub const whole_top = Target { from: 0, to: 400 }
+
 pub type Goal = spill(flecks: Int, target: Target) | sill(centimeters: Int)
 
 pub type Outcome = open | reached | out_of_reach
+
+// The stretch to mark with flags, if there is one.
+pub fn Goal.flags(self) -> Target? {
+  if self is :spill(_, target) and target != whole_top { target } else { none }
+}
 
 pub fn Goal.needed(self) -> Int {
   match self {

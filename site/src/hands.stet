@@ -18,7 +18,15 @@ const full_push_drag = 26.0
 fn place_of(event: PointerEvent) -> Vector { xy(event.x, event.y) * (picture_width / event.width) }
 
 fn part_under(event: PointerEvent) -> Part? {
-  part_at(place_of(event), lab.current_shape(), lab.bench.needle_x)
+  part = try part_at(place_of(event), lab.current_shape(), lab.bench.needle_x)
+  if is_free(part) { part } else { none }
+}
+
+table is_free(part: Part) -> Bool {
+  :gelatin   => lab.can_use(:thumb)
+  :paddle(_) => lab.can_use(:paddles)
+  :needle    => lab.can_use(:needle)
+  :plunger   => true
 }
 
 pub fn take_hold(event: PointerEvent) {

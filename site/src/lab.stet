@@ -1,14 +1,15 @@
 // The page's state: the bench, and the clock that runs it.
-import ./bench { Bench, needle_margin }
+import ./bench { needle_margin }
 import ./geometry { Vector }
 import ./spray { Spray }
 import ./report { Report, report_on }
 import ./parts { Side }
 import ./picture/shape { Shape }
-import ./gelatin { Gelatin, Layer }
+import ./experiment { Experiment, Recipe, Tool, allows, lay_out }
 import ./grip { Paddles, tick_seconds }
 
-pub var bench = Bench(Gelatin { layers: [Layer { left: 230.0, right: 350.0, y: 140.0 }] }, 900, 150)
+pub var experiment = Experiment.free_play
+pub var bench = lay_out(:free_play, :shelf)
 pub var spray = Spray()
 
 // The report would be too jumpy to read if it followed every tick.
@@ -17,6 +18,15 @@ pub var report = Report { activity: :waiting }
 
 // Time that has passed, but doesn't yet make a whole tick.
 var spare_seconds = 0.0
+
+pub fn set_up(chosen: Experiment, recipe: Recipe) {
+  @experiment = chosen
+  @bench = lay_out(chosen, recipe)
+  @spray = Spray()
+  @report = report_on(@bench.block)
+}
+
+pub fn can_use(tool: Tool) -> Bool { allows(@experiment, tool) }
 
 // A hidden tab gets no frames, so a long gap counts as a short one.
 pub fn pass_time(seconds: F64) {
@@ -46,7 +56,9 @@ pub fn move_needle(x: Int) {
   @bench.move_needle(x.clamp(needle_margin, 400 - needle_margin))
 }
 
-pub fn put_thumb(point: Vector?) { @bench.thumb = point }
+pub fn put_thumb(point: Vector?) {
+  if can_use(:thumb) { @bench.thumb = point }
+}
 
 pub fn jiggle() { @bench.jiggle() }
 
@@ -55,6 +67,7 @@ pub fn push_of(side: Side) -> Int {
 }
 
 pub fn push_paddle(side: Side, push: Int) {
+  if not can_use(:paddles) { return }
   match side {
     :left => @bench.paddles.left = push.clamp(-100, 100)
     :right => @bench.paddles.right = push.clamp(-100, 100)

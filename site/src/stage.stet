@@ -2,6 +2,7 @@
 import browser
 import ./hands
 import ./lab
+import ./notebook
 import ./picture/scene
 import ./picture/shape { picture_height, picture_width }
 
@@ -24,9 +25,10 @@ fn animate(canvas: HTMLCanvasElement) {
   var last_frame = await Window.next_frame()
   loop {
     fit_to_screen(canvas)
-    scene.draw(pen, lab.bench, lab.spray)
+    scene.draw(pen, lab.bench, lab.spray, lab.experiment, notebook.outcome == :reached)
     now = await Window.next_frame()
     lab.pass_time((now - last_frame) / 1000.0)
+    notebook.check_goal()
     last_frame = now
   }
 }

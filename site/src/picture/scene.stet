@@ -4,6 +4,8 @@ import ../bench { Bench }
 import ../parts { Side }
 import ./tools
 import ./jelly
+import ./flags
+import ../experiment { Experiment, allows, goal_of }
 import ./grain
 import ./eruption
 import ../spray { Spray }
@@ -12,7 +14,7 @@ import ./room
 import ./shape { Shape, picture_width }
 import ./syrup
 
-pub fn draw(pen: Pen, bench: Bench, spray: Spray) {
+pub fn draw(pen: Pen, bench: Bench, spray: Spray, experiment: Experiment, is_solved: Bool) {
   scale = F64(pen.canvas.width) / picture_width
   pen.set_transform(scale, 0, 0, scale, 0, 0)
   pen.line_cap = :round
@@ -22,10 +24,17 @@ pub fn draw(pen: Pen, bench: Bench, spray: Spray) {
 
   room.draw_room(pen)
   draw_block(pen, shape, bench, seconds)
+  if goal_of(experiment)?.flags() is some(target) {
+    flags.draw_flags(pen, shape, target, is_solved)
+  }
+
   eruption.draw_eruption(pen, shape, bench.block.vents, spray, seconds)
   room.draw_stand(pen)
-  for side in Side.all { tools.draw_paddle(pen, shape, side) }
-  tools.draw_needle(pen, bench)
+  for side in Side.all {
+    tools.draw_paddle(pen, shape, side, allows(experiment, :paddles))
+  }
+
+  tools.draw_needle(pen, bench, allows(experiment, :needle))
   tools.draw_syringe(pen, bench)
   tools.draw_thumb(pen, shape)
 }

@@ -10,23 +10,26 @@ import ./drawing {
 }
 import ./shape { Shape, origin }
 
-// A paddle is hinged to the stand, and has a knob to drag it by.
-pub fn draw_paddle(pen: Pen, shape: Shape, side: Side) {
+// A paddle is hinged to the stand. Unless it's locked, it has a knob to drag it by.
+pub fn draw_paddle(pen: Pen, shape: Shape, side: Side, is_free: Bool) {
   outward = xy(-3.5 * side.inward, 0.0)
   hinge = shape.place(xy(side.x, 0.0)) + outward - xy(0.0, 3.0)
   neck = shape.place(xy(side.x, 150.0)) + outward
   top = hinge + direction(hinge, neck) * 212.0
   knob = neck + outward * 5.0
 
-  trace_line(pen, [neck, knob])
-  stroke(pen, "#6b7485", 4.5)
+  if is_free {
+    trace_line(pen, [neck, knob])
+    stroke(pen, "#6b7485", 4.5)
+    draw_knob(pen, knob, 10.0)
+  }
+
   trace_line(pen, [hinge, top])
   stroke(pen, "#76849b", 7.0)
   stroke(pen, "#b4c2d6", 3.6)
   pen.begin_path()
   add_circle(pen, hinge, 5.0)
   fill(pen, "#56607a")
-  draw_knob(pen, knob, 10.0)
 }
 
 // The arrows on a knob show that it slides sideways.
@@ -47,7 +50,7 @@ const barrel = xy(90.0, 17.0)
 const nozzle = syringe_place - xy(barrel.x + 10.0, 0.0)
 
 // A tube runs from the syringe to the needle, which slides along the stand.
-pub fn draw_needle(pen: Pen, bench: Bench) {
+pub fn draw_needle(pen: Pen, bench: Bench, is_free: Bool) {
   hub = needle_place(bench.needle_x)
   pen.begin_path()
   pen.move_to(nozzle.x, nozzle.y)
@@ -64,7 +67,9 @@ pub fn draw_needle(pen: Pen, bench: Bench) {
 
   trace_line(pen, [xy(hub.x, origin.y), xy(hub.x, origin.y - needle_height)])
   stroke(pen, "#5d6678", 1.6)
-  draw_knob(pen, hub, 8.0)
+  pen.fill_style = "#76849b"
+  fill_box(pen, hub - xy(4.0, 8.0), xy(8.0, 11.0), 1.5)
+  if is_free { draw_knob(pen, hub, 8.0) }
 }
 
 pub fn draw_syringe(pen: Pen, bench: Bench) {

@@ -1,0 +1,40 @@
+// Which experiment is on the bench, how it's going, and which have ever been solved.
+import storage
+import widgets/toasts
+import ./experiment { Experiment, Recipe, goal_of }
+import ./goal { Outcome }
+import ./hands
+import ./lab
+
+pub var recipe = Recipe.shelf
+
+// A sill may drain away again, so these keep the best that this block has done.
+pub var progress = 0
+pub var outcome = Outcome.open
+
+live solved = storage.slot("solved", List<Text>())
+
+pub fn is_solved(experiment: Experiment) -> Bool { @solved.value.has(experiment.name) }
+
+pub fn begin(experiment: Experiment) {
+  hands.let_go_of_everything()
+  lab.set_up(experiment, @recipe)
+  @progress = 0
+  @outcome = :open
+}
+
+pub fn pour(chosen: Recipe) {
+  @recipe = chosen
+  begin(:free_play)
+}
+
+pub fn check_goal() {
+  experiment = lab.experiment
+  goal = goal_of(experiment) else return
+  @progress = max(@progress, goal.progress(lab.bench.block))
+  if @outcome != :open { return }
+  @outcome = goal.outcome(lab.bench)
+  if @outcome != :reached { return }
+  toasts.show("Solved: {experiment.title}", kind: :success)
+  @solved.change(names => if not names.has(experiment.name) { names.push(experiment.name) })
+}

@@ -1,0 +1,73 @@
+import test_tabs { BrowserTab, css, wait }
+import ./page { color_at, ledger, open_lab, point_at, settings }
+
+with test_tabs
+
+fn goal_text(tab: BrowserTab) -> List<Text> { tab.texts(css(".goal span")) }
+
+test "a miss scores nothing, a hit solves the experiment, and that's remembered" {
+  tab = open_lab()
+  tab.click("Steer")
+  tab.click("Inject")
+  wait(15s)
+  expect ledger(tab, "glitter") == ["15", "0", "15"]
+  expect goal_text(tab) == ["Flecks between flags: 0 (goal 15)"] and not tab.is_visible("Next")
+
+  tab.click("Fresh block")
+  tab.type("Right paddle", "40")
+  tab.double_click("Inject")
+  wait(14s)
+  expect goal_text(tab) == ["Flecks between flags: 30 (goal 15)"]
+  tab.click("Next")
+  expect tab.texts(css(".brief h2")) == ["Thumb"] and ledger(tab, "syrup") == ["0", "0", "0"]
+
+  tab.reload()
+  expect tab.texts(css("[role=tab]:has(.solved)")) == ["Steer (solved)"]
+}
+
+test "the flags stand at the ends of the stretch that counts" {
+  tab = open_lab()
+  tab.click("Steer")
+  wait(500ms)
+  blue = [268.0, 272.0, 328.0, 332.0].map(x => color_at(tab, 60.0 + x, 33.5).b > 200)
+  expect blue == [true, false, false, true]
+}
+
+test "wasting the syringe says so, and a fresh block starts over even while Inject is held" {
+  tab = open_lab()
+  tab.click("Steer")
+  tab.hover("Inject")
+  tab.pointer_down()
+  wait(14s)
+  expect tab.is_disabled("Inject") and tab.has_text(css(".brief"), "isn’t enough left")
+  tab.press_in("Fresh block", "enter")
+  wait(1s)
+  expect ledger(tab, "syrup") == ["0", "0", "0"]
+    and not tab.has_text(css(".brief"), "isn’t enough left")
+  tab.pointer_up()
+}
+
+test "a locked tool can't be worked in the picture either" {
+  tab = open_lab()
+  tab.click("Thumb")
+  expect settings(tab) == ["locked", "locked", "locked"] and tab.is_disabled("Left paddle")
+  for (x, y) in [(40.0, 150.0), (330.0, 327.0)] {
+    point_at(tab, x, y)
+    tab.pointer_down()
+    point_at(tab, x + 20.0, y)
+    tab.pointer_up()
+  }
+
+  expect tab.value("Left paddle") == "0" and tab.value("Needle") == "270"
+}
+
+test "choosing the experiment that's already on the bench leaves it alone, and a recipe pours a new block" {
+  tab = open_lab()
+  tab.click("Inject")
+  wait(2s)
+  tab.click("Free play")
+  expect ledger(tab, "syrup")[0] == "30" and color_at(tab, 150.0, 206.0).r > 200
+  tab.click("Layer cake")
+  wait(500ms)
+  expect ledger(tab, "syrup")[0] == "0" and color_at(tab, 150.0, 206.0).r < 160
+}
