@@ -43,6 +43,11 @@ canvas {
   user-select: none;
 }
 
+.stage { position: relative }
+.toolbar { position: absolute; inset: 0.6rem auto auto 0.6rem; display: flex; gap: 0.4rem }
+.toolbar button { border: 1px solid var(--line); background: rgb(25 15 24 / 0.7) }
+.toolbar [aria-pressed=true] { border-color: var(--amber); color: var(--amber) }
+
 canvas.pressable { cursor: pointer }
 canvas.slidable { cursor: ew-resize }
 

@@ -1,3 +1,4 @@
+import icons { Icon }
 import widgets/tabs
 import widgets/toasts
 import ./card { Card, ExperimentTabs }
@@ -14,7 +15,7 @@ view Page() {
     </header>
     <main>
       <tabs.Panel id="experiments" class="bench">
-        <div class="stage"><Stage/><Caption/></div>
+        <div class="stage"><Stage/><Toolbar/><Caption/></div>
         <div class="panel">
           <Card/>
           <Controls/>
@@ -24,5 +25,14 @@ view Page() {
       </tabs.Panel>
     </main>
     <toasts.ToastList/>
+  </div>
+}
+
+view Toolbar() {
+  <div class="toolbar">
+    <button class="small" aria-pressed={stage.shows_stress} on.click={stage.toggle_stress()}>
+      <Icon name={icons.rainbow}/>
+      "See the stress"
+    </button>
   </div>
 }

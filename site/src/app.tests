@@ -1,5 +1,5 @@
 import test_tabs { css, wait }
-import ./page { ledger, open_lab, point_at, shows_syrup }
+import ./page { color_at, ledger, open_lab, point_at, shows_syrup }
 
 with test_tabs
 
@@ -67,4 +67,18 @@ test "the gauge and the caption follow a crack that a squeeze brings to a stop" 
   wait(6s)
   expect tab.texts(css(".reading b"))[0].to_int() is some(70..=78)
   expect tab.is_visible("Stalled.") and tab.is_visible("the gelatin holds")
+}
+
+test "polarized light shows a resting block as dim, and a squeezed one in color" {
+  tab = open_lab()
+  tab.click("See the stress")
+  wait(500ms)
+  expect color_at(tab, 160.0, 220.0).r < 130
+
+  // Both paddles at 70% leave a contrast of about 27, which is orange.
+  tab.type("Left paddle", "70")
+  tab.type("Right paddle", "70")
+  wait(5s)
+  squeezed = color_at(tab, 160.0, 220.0)
+  expect squeezed.r > 160 and squeezed.b < 70
 }

@@ -44,6 +44,12 @@ pub fn Grip.jiggle(edit self, amount: F64) {
   @bounce.kick(amount.copysign(@bounce.speed))
 }
 
+// The same grip with the ringing left out. Pictures of the stress use it, since they would
+// otherwise flash several times a second.
+pub fn Grip.steadied(self) -> Grip {
+  Grip { squeeze: @squeeze, lean: @lean, thumb: @thumb, press: @press }
+}
+
 pub fn Grip.tick(edit self, paddles: Paddles, thumb: Vector?) {
   squeezed = (F64(paddles.left + paddles.right) / 200.0 - @squeeze) * 0.15
   leaned = (F64(paddles.left - paddles.right) / 200.0 - @lean) * 0.15

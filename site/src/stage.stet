@@ -3,8 +3,13 @@ import browser
 import ./hands
 import ./lab
 import ./notebook
+import ./picture/polariscope { new_film }
 import ./picture/scene
 import ./picture/shape { picture_height, picture_width }
+
+pub var shows_stress = false
+
+pub fn toggle_stress() { @shows_stress = not @shows_stress }
 
 pub view Stage() {
   <canvas
@@ -22,14 +27,24 @@ pub view Stage() {
 
 fn animate(canvas: HTMLCanvasElement) {
   pen = canvas.get_context("2d") else return
+  film = new_film()
   var last_frame = await Window.next_frame()
   loop {
     fit_to_screen(canvas)
-    scene.draw(pen, lab.bench, lab.spray, lab.experiment, notebook.outcome == :reached)
+    scene.draw(pen, lab.bench, lab.spray, look(film))
     now = await Window.next_frame()
     lab.pass_time((now - last_frame) / 1000.0)
     notebook.check_goal()
     last_frame = now
+  }
+}
+
+fn look(film: OffscreenCanvas) -> scene.Look {
+  scene.Look {
+    shape: lab.current_shape(),
+    experiment: lab.experiment,
+    is_solved: notebook.outcome == :reached,
+    film: if @shows_stress { film } else { none },
   }
 }
 

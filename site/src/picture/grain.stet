@@ -1,17 +1,13 @@
 // Short strokes along the way that a crack would run. They show only where the block is stressed.
 import browser
-import ../gelatin { Gelatin }
+import ../grip { Grip }
 import ../geometry { xy }
 import ./drawing { Pen, add_segment, stroke }
 import ./shape { Shape }
 
 const spacing = 20.0
 
-pub fn draw_grain(pen: Pen, shape: Shape, gelatin: Gelatin) {
-  // The ringing is left out, since it would only make the strokes flicker.
-  var grip = gelatin.grip
-  grip.sway.offset = 0.0
-  grip.bounce.offset = 0.0
+pub fn draw_grain(pen: Pen, shape: Shape, grip: Grip) {
   effort = grip.squeeze.abs() + grip.lean.abs() + grip.press
   if effort < 0.02 { return }
 

@@ -24,7 +24,7 @@ pub fn trace_front(pen: Pen, shape: Shape) {
 }
 
 // The top face is seen from a little above, so it narrows toward the back.
-pub fn draw_top(pen: Pen, shape: Shape) {
+pub fn draw_top(pen: Pen, shape: Shape, is_lit: Bool) {
   front = top_edge(shape)
   center = front[front.size / 2].x
   back = front.reversed().map(place => xy(center + (place.x - center) * 0.93, place.y - 11.0))
@@ -32,6 +32,7 @@ pub fn draw_top(pen: Pen, shape: Shape) {
   sheen = [(0.0, "#e9a24a"), (0.3, "#ffe9b4"), (0.55, "#f6c169"), (1.0, "#dd9140")]
   pen.fill_style = linear(pen, front[0], front[front.size - 1], sheen)
   pen.fill()
+  if not is_lit { fill(pen, "rgb(40 45 85 / 0.85)") }
 }
 
 // The block is lit from behind.
@@ -89,7 +90,7 @@ pub fn draw_scars(pen: Pen, shape: Shape, scars: Scars, color: Str) {
   stroke(pen, color, 0.8)
 }
 
-// The wet shine on the front face, which lies over whatever is inside.
+// The wet shine on the front face.
 pub fn draw_gloss(pen: Pen, shape: Shape) {
   shine = [(0.0, "rgb(255 255 255 / 0.3)"), (1.0, "rgb(255 255 255 / 0)")]
   pen.fill_style = linear(pen, origin - xy(0.0, block_height), origin - xy(0.0, 70.0), shine)

@@ -4,8 +4,8 @@ import ../geometry { block_width, xy }
 import ./drawing { Pen, add_segment, fill_box, linear, radial, stroke }
 import ./shape { origin, picture_height, picture_width }
 
-pub fn draw_room(pen: Pen) {
-  glow = [(0.0, "#6a3a2c"), (0.62, "#3a1f27"), (1.0, "#190f18")]
+pub fn draw_room(pen: Pen, is_lit: Bool) {
+  glow = [(0.0, "#6a3a2c"), (0.62, if is_lit { "#3a1f27" } else { "#1e1a33" }), (1.0, "#190f18")]
   pen.fill_style = radial(pen, xy(picture_width / 2.0, 200.0), 340.0, glow)
   pen.fill_rect(0, 0, picture_width, picture_height)
 }

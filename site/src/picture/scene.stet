@@ -1,56 +1,67 @@
 // Draws the whole bench, from back to front.
 import browser
 import ../bench { Bench }
-import ../parts { Side }
-import ./tools
-import ./jelly
-import ./flags
 import ../experiment { Experiment, allows, goal_of }
-import ./grain
-import ./eruption
+import ../parts { Side }
 import ../spray { Spray }
 import ./drawing { Pen }
+import ./eruption
+import ./flags
+import ./grain
+import ./jelly
+import ./polariscope
 import ./room
 import ./shape { Shape, picture_width }
 import ./syrup
+import ./tools
 
-pub fn draw(pen: Pen, bench: Bench, spray: Spray, experiment: Experiment, is_solved: Bool) {
+// `film` is there when the block is seen by polarized light.
+pub data Look { shape: Shape, experiment: Experiment, is_solved: Bool, film: OffscreenCanvas? }
+
+pub fn draw(pen: Pen, bench: Bench, spray: Spray, look: Look) {
   scale = F64(pen.canvas.width) / picture_width
   pen.set_transform(scale, 0, 0, scale, 0, 0)
   pen.line_cap = :round
   pen.line_join = :round
-  seconds = bench.seconds()
-  shape = Shape.of(bench.block.gelatin.grip, seconds)
 
-  room.draw_room(pen)
-  draw_block(pen, shape, bench, seconds)
-  if goal_of(experiment)?.flags() is some(target) {
-    flags.draw_flags(pen, shape, target, is_solved)
+  is_lit = look.film is none
+  room.draw_room(pen, is_lit)
+  jelly.draw_top(pen, look.shape, is_lit)
+  draw_front(pen, bench, look)
+  if goal_of(look.experiment)?.flags() is some(target) {
+    flags.draw_flags(pen, look.shape, target, look.is_solved)
   }
 
-  eruption.draw_eruption(pen, shape, bench.block.vents, spray, seconds)
+  eruption.draw_eruption(pen, look.shape, bench.block.vents, spray, bench.seconds())
   room.draw_stand(pen)
   for side in Side.all {
-    tools.draw_paddle(pen, shape, side, allows(experiment, :paddles))
+    tools.draw_paddle(pen, look.shape, side, allows(look.experiment, :paddles))
   }
 
-  tools.draw_needle(pen, bench, allows(experiment, :needle))
+  tools.draw_needle(pen, bench, allows(look.experiment, :needle))
   tools.draw_syringe(pen, bench)
-  tools.draw_thumb(pen, shape)
+  tools.draw_thumb(pen, look.shape)
 }
 
-fn draw_block(pen: Pen, shape: Shape, bench: Bench, seconds: F64) {
+// The front face, and all that can be seen through it.
+fn draw_front(pen: Pen, bench: Bench, look: Look) {
+  shape = look.shape
   gelatin = bench.block.gelatin
-  jelly.draw_top(pen, shape)
   pen.save()
   jelly.trace_front(pen, shape)
   pen.clip()
-  jelly.draw_body(pen, shape)
-  jelly.draw_bubbles(pen, shape)
+  if look.film is some(film) {
+    polariscope.draw_fringes(pen, film, shape, bench.block)
+  } else {
+    jelly.draw_body(pen, shape)
+    jelly.draw_bubbles(pen, shape)
+    jelly.draw_gloss(pen, shape)
+    grain.draw_grain(pen, shape, gelatin.grip.steadied())
+  }
+
   for layer in gelatin.layers { jelly.draw_layer(pen, shape, layer) }
-  grain.draw_grain(pen, shape, gelatin)
-  jelly.draw_scars(pen, shape, gelatin.scars, "rgb(190 70 40 / 0.4)")
-  jelly.draw_gloss(pen, shape)
-  for pocket in bench.block.pockets { syrup.draw_crack(pen, shape, pocket.crack, seconds) }
+  scar_color = if look.film is none { "rgb(190 70 40 / 0.45)" } else { "rgb(255 130 130 / 0.7)" }
+  jelly.draw_scars(pen, shape, gelatin.scars, scar_color)
+  for pocket in bench.block.pockets { syrup.draw_crack(pen, shape, pocket.crack, bench.seconds()) }
   pen.restore()
 }
