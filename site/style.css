@@ -146,6 +146,11 @@ h2 { font: 600 0.72rem var(--font-sans); letter-spacing: 0.08em; text-transform:
 .brief .segmented button { flex: 1 1 auto; padding-inline: 0.4rem }
 .brief .segmented [aria-pressed=true] { background: var(--line) }
 
+.help { width: min(50rem, 100vw - 1.5rem); max-width: none; border: 1px solid var(--line); background: var(--surface) }
+.help header { display: flex; align-items: center; justify-content: space-between }
+.help h2 { margin: 0; font: 600 1.4rem var(--font-heading); letter-spacing: 0; text-transform: none; color: var(--amber) }
+.help-columns { display: grid; grid-template-columns: repeat(auto-fit, minmax(17rem, 1fr)); gap: 1.2rem 2.2rem; align-items: start }
+
 @media (max-width: 52rem) {
   .lab { width: auto; padding: 0 0.6rem 1rem }
   h1 { font-size: 1.1rem }

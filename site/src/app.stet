@@ -1,17 +1,34 @@
 import icons { Icon }
 import widgets/tabs
 import widgets/toasts
+import widgets/tooltips
 import ./card { Card, ExperimentTabs }
 import ./controls { Controls }
 import ./gauge { Caption, Gauge }
+import ./hands
+import ./help { Help }
+import ./keys
 import ./ledger { Ledger }
 import ./stage { Stage }
 
 view Page() {
-  <div class="lab dark">
+  var shows_help = false
+
+  <div class="lab dark" on.keydown={keys.press(event)} on.keyup={keys.lift(event)}>
     <header>
       <h1>"Magma in a Gelatin Block"</h1>
       <ExperimentTabs/>
+      <button
+        class="ghost icon"
+        aria-label="How it works"
+        data-tip="How it works"
+        on.click={
+          hands.let_go_of_everything()
+          @shows_help = true
+        }
+      >
+        <Icon name={icons.circle_help}/>
+      </button>
     </header>
     <main>
       <tabs.Panel id="experiments" class="bench">
@@ -24,7 +41,9 @@ view Page() {
         </div>
       </tabs.Panel>
     </main>
+    if @shows_help { <Help on.close={@shows_help = false}/> }
     <toasts.ToastList/>
+    <tooltips.Tooltips/>
   </div>
 }
 

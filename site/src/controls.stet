@@ -9,7 +9,9 @@ pub view Controls() {
   <section class="controls" aria-label="Controls">
     <div class="actions">
       <InjectButton/>
-      <button on.click={lab.jiggle()}><Icon name={icons.waves}/>"Jiggle"</button>
+      <button data-tip="Shake a stalled crack loose" data-tip-keys="J" on.click={lab.jiggle()}>
+        <Icon name={icons.waves}/>"Jiggle"
+      </button>
     </div>
     <PaddleSlider side={:left} name="Left paddle"/>
     <PaddleSlider side={:right} name="Right paddle"/>
@@ -22,6 +24,8 @@ pub view Controls() {
 view InjectButton() {
   <button
     class="primary inject"
+    data-tip="Hold for more"
+    data-tip-keys="I"
     class.pumping={lab.bench.is_pumping()}
     disabled={lab.bench.syringe.is_empty()}
     on.pointerdown={hands.grab(event, :plunger)}

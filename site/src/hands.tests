@@ -1,5 +1,5 @@
 import test_tabs { BrowserTab, css, open_blank_tab, wait }
-import ./page { color_at, open_lab, pixels, point_at, settings }
+import ./page { color_at, open_lab, pixels, point_at, settings, shows_thumb }
 
 with test_tabs
 
@@ -27,8 +27,6 @@ test "a paddle that's pushed in moves the side of the block" {
   wait(3s)
   expect color_at(tab, 66.0, 82.0).r < 100
 }
-
-fn shows_thumb(tab: BrowserTab, x: F64, y: F64) -> Bool { color_at(tab, x + 8.0, y).g < 185 }
 
 test "the thumb follows the pointer while it's down" {
   tab = open_lab()

@@ -29,6 +29,8 @@ pub fn shows_syrup(tab: BrowserTab, x: F64, y: F64) -> Bool {
   })
 }
 
+pub fn shows_thumb(tab: BrowserTab, x: F64, y: F64) -> Bool { color_at(tab, x + 8.0, y).g < 185 }
+
 // The drops or flecks that have been injected, are inside and have erupted.
 pub fn ledger(tab: BrowserTab, name: Str) -> List<Text> { tab.texts(css(".account.{name} b")) }
 

@@ -1,6 +1,7 @@
 // The canvas, and the loop that runs the bench and draws it.
 import browser
 import ./hands
+import ./keys
 import ./lab
 import ./notebook
 import ./picture/polariscope { new_film }
@@ -13,8 +14,9 @@ pub fn toggle_stress() { @shows_stress = not @shows_stress }
 
 pub view Stage() {
   <canvas
-    role="img"
-    aria-label="The block of gelatin"
+    role="application"
+    tabindex="0"
+    aria-label="The block of gelatin. The arrow keys press a thumb on it."
     class.pressable={hands.hovered is some(:gelatin | :plunger)}
     class.slidable={hands.hovered is some(:paddle(_) | :needle)}
     on.mount={await animate(element)}
@@ -22,6 +24,9 @@ pub view Stage() {
     on.pointermove={hands.drag(event)}
     on.pointerup={hands.let_go(event)}
     on.pointercancel={hands.let_go(event)}
+    on.contextmenu.prevent={}
+    on.keydown={if event.key == "Escape" { lab.put_thumb(none) } else { keys.move_thumb(event) }}
+    on.blur={lab.put_thumb(none)}
   ></canvas>
 }
 

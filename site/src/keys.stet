@@ -1,0 +1,62 @@
+// The keyboard's shortcuts, and the arrow keys that move the thumb.
+import widgets/shortcuts { Command }
+import ./geometry { xy }
+import ./lab
+import ./notebook
+import ./parts { within_block }
+import ./stage
+
+pub table Shortcut | label: Str                         | keys: Str {
+  inject           | "Inject, for as long as it’s held" | "i"
+  jiggle           | "Jiggle"                           | "j"
+  steer_left       | "Steer left"                       | "a"
+  steer_right      | "Steer right"                      | "d"
+  stretch          | "Stretch"                          | "w"
+  squeeze          | "Squeeze"                          | "s"
+  rest             | "Let the paddles rest"             | "x"
+  polarize         | "See the stress"                   | "p"
+  fresh_block      | "Fresh block"                      | "n"
+}
+
+pub live commands = Shortcut.all.map(id => Command { id, label: id.label, keys: id.keys })
+
+var listener = shortcuts.Listener()
+
+pub fn press(event: KeyEvent) {
+  shortcut = @listener.press(event, @commands) else return
+  match shortcut {
+    :steer_left => nudge_paddles(10, -10)
+    :steer_right => nudge_paddles(-10, 10)
+    :stretch => nudge_paddles(-20, -20)
+    :squeeze => nudge_paddles(20, 20)
+    :rest => lab.rest_paddles()
+    :jiggle => lab.jiggle()
+    _ if event.repeat => return
+    :inject => lab.press_plunger()
+    :polarize => stage.toggle_stress()
+    :fresh_block => notebook.begin(lab.experiment)
+  }
+}
+
+pub fn lift(event: KeyEvent) {
+  if event.key.lower_ascii() == Shortcut.inject.keys { lab.release_plunger() }
+}
+
+fn nudge_paddles(left: Int, right: Int) {
+  lab.push_paddle(:left, lab.push_of(:left) + left)
+  lab.push_paddle(:right, lab.push_of(:right) + right)
+}
+
+// The first arrow puts the thumb down in the middle of the block.
+pub fn move_thumb(event: KeyEvent) {
+  step = match event.key {
+    "ArrowLeft" => xy(-10.0, 0.0)
+    "ArrowRight" => xy(10.0, 0.0)
+    "ArrowUp" => xy(0.0, 10.0)
+    "ArrowDown" => xy(0.0, -10.0)
+    else => return
+  }
+
+  event.prevent_default()
+  lab.put_thumb(within_block((lab.bench.thumb else xy(200.0, 120.0)) + step))
+}

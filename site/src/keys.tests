@@ -1,0 +1,54 @@
+import test_tabs { css, role, wait }
+import ./page { ledger, open_lab, settings, shows_thumb }
+
+with test_tabs
+
+test "I injects for as long as it's held, and its repeats add nothing" {
+  tab = open_lab()
+  wait(500ms)
+  tab.key_down("i")
+  for _ in 0..4 {
+    wait(500ms)
+    tab.key_repeat("i")
+  }
+
+  tab.key_up("i")
+  wait(2s)
+  expect ledger(tab, "syrup")[0] == "60"
+  tab.press("n")
+  expect ledger(tab, "syrup")[0] == "0"
+}
+
+test "the letters work the paddles, unless they're locked" {
+  tab = open_lab()
+  for key in ["d", "d", "d"] { tab.press(key) }
+  expect settings(tab)[..2] == ["30% out", "30% in"]
+  for key in ["a", "w", "w", "s"] { tab.press(key) }
+  expect settings(tab)[..2] == ["40% out", "at rest"]
+  tab.press("x")
+  expect settings(tab)[..2] == ["at rest", "at rest"]
+
+  tab.click("Shake")
+  tab.press("w")
+  expect tab.value("Left paddle") == "0"
+}
+
+test "the arrow keys move a thumb, which lifts on Escape or when the focus leaves" {
+  tab = open_lab()
+  tab.focus(css("canvas"))
+  for key in ["left", "left", "down"] { tab.press(key) }
+  wait(500ms)
+  expect shows_thumb(tab, 240.0, 194.0)
+  tab.press(each("escape", "tab"))
+  wait(500ms)
+  expect not shows_thumb(tab, 240.0, 194.0)
+}
+
+test "the help lists the keys, and they do nothing while it's open" {
+  tab = open_lab()
+  tab.click("How it works")
+  expect tab.has_text(role(:dialog), "Steer left")
+  tab.press("a")
+  tab.click("Close")
+  expect tab.count(role(:dialog)) == 0 and settings(tab)[0] == "at rest"
+}
