@@ -9,6 +9,7 @@ import ./hands
 import ./help { Help }
 import ./keys
 import ./ledger { Ledger }
+import ./sound
 import ./stage { Stage }
 
 view Page() {
@@ -52,6 +53,15 @@ view Toolbar() {
     <button class="small" aria-pressed={stage.shows_stress} on.click={stage.toggle_stress()}>
       <Icon name={icons.rainbow}/>
       "See the stress"
+    </button>
+    <button
+      class="small icon"
+      aria-label="Sound"
+      data-tip="Sound"
+      aria-pressed={sound.is_on}
+      on.click={sound.toggle()}
+    >
+      <Icon name={if sound.is_on { icons.volume_2 } else { icons.volume_x }}/>
     </button>
   </div>
 }

@@ -82,3 +82,14 @@ test "polarized light shows a resting block as dim, and a squeezed one in color"
   squeezed = color_at(tab, 160.0, 220.0)
   expect squeezed.r > 160 and squeezed.b < 70
 }
+
+test "sound is off at first, and an eruption plays out with it on" {
+  tab = open_lab()
+  expect tab.attribute("Sound", "aria-pressed") == "false"
+  tab.click("Sound")
+  expect tab.attribute("Sound", "aria-pressed") == "true"
+  tab.double_click("Inject")
+  tab.click("Jiggle")
+  wait(12s)
+  expect ledger(tab, "syrup") == ["60", "0", "60"]
+}

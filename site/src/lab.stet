@@ -1,6 +1,7 @@
 // The page's state: the bench, and the clock that runs it.
 import ./bench { needle_margin }
 import ./geometry { Vector }
+import ./sound
 import ./spray { Spray }
 import ./report { Report, report_on }
 import ./parts { Side }
@@ -35,7 +36,11 @@ pub fn pass_time(seconds: F64) {
   // Rounding to the nearest tick gives a steady one per frame on a 60 Hz screen.
   while @spare_seconds >= tick_seconds / 2.0 {
     @spare_seconds -= tick_seconds
-    for spurt in @bench.tick() { @spray.add(spurt) }
+    for spurt in @bench.tick() {
+      @spray.add(spurt)
+      sound.splash(spurt)
+    }
+
     @spray.tick()
     if @bench.ticks % ticks_between_reports == 0 { @report = report_on(@bench.block) }
   }
@@ -43,10 +48,13 @@ pub fn pass_time(seconds: F64) {
 
 pub fn current_shape() -> Shape { Shape.of(@bench.block.gelatin.grip, @bench.seconds()) }
 
-pub fn shoot() { @bench.shoot() }
+pub fn shoot() {
+  @bench.shoot()
+  if @bench.is_pumping() { sound.squirt() }
+}
 
 pub fn press_plunger() {
-  @bench.shoot()
+  shoot()
   @bench.is_plunger_held = true
 }
 
@@ -60,7 +68,10 @@ pub fn put_thumb(point: Vector?) {
   if can_use(:thumb) { @bench.thumb = point }
 }
 
-pub fn jiggle() { @bench.jiggle() }
+pub fn jiggle() {
+  @bench.jiggle()
+  sound.wobble()
+}
 
 pub fn push_of(side: Side) -> Int {
   if side == :left { @bench.paddles.left } else { @bench.paddles.right }

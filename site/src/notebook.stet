@@ -5,6 +5,7 @@ import ./experiment { Experiment, Recipe, goal_of }
 import ./goal { Outcome }
 import ./hands
 import ./lab
+import ./sound
 
 pub var recipe = Recipe.shelf
 
@@ -35,6 +36,7 @@ pub fn check_goal() {
   if @outcome != :open { return }
   @outcome = goal.outcome(lab.bench)
   if @outcome != :reached { return }
+  sound.fanfare()
   toasts.show("Solved: {experiment.title}", kind: :success)
   @solved.change(names => if not names.has(experiment.name) { names.push(experiment.name) })
 }
