@@ -1,7 +1,14 @@
-import test_tabs { css, wait }
+import test_tabs { css, open_tab, wait }
 import ./page { color_at, ledger, open_lab, point_at, shows_syrup }
 
 with test_tabs
+
+test "the page opens on a crack that's already rising, and has been counted" {
+  tab = open_tab("/")
+  wait(100ms)
+  expect tab.is_visible("Rising.") and shows_syrup(tab, 210.0, 245.0)
+  expect ledger(tab, "syrup") == ["60", "60", "0"]
+}
 
 test "a shot shows as a red crack above the needle" {
   tab = open_lab()
@@ -92,4 +99,31 @@ test "sound is off at first, and an eruption plays out with it on" {
   tab.click("Jiggle")
   wait(12s)
   expect ledger(tab, "syrup") == ["60", "0", "60"]
+}
+
+test "a jiggle moves the top of the block, unless less motion has been asked for" {
+  tab = open_lab()
+  is_reduced = each(false, true)
+  tab.set_reduced_motion(is_reduced)
+  tab.set_frame_rate(20)
+  tab.click("Jiggle")
+  var has_moved = false
+  for _ in 0..10 {
+    wait(50ms)
+    has_moved = has_moved or color_at(tab, 260.0, 49.0).r > 180
+  }
+
+  expect has_moved != is_reduced
+}
+
+test "the page fits a phone, a tablet and a laptop" {
+  tab = open_lab()
+  tab.resize(each(340, 390, 860, 1280), 720)
+  expect not tab.overflows_horizontally(css("html"))
+  expect tab.bounding_box("Inject").y < 660.0
+}
+
+test "random clicking breaks nothing" {
+  set_time_limit(120s)
+  open_lab().run_random_steps(40)
 }

@@ -3,6 +3,7 @@ import ./bench { Bench, NeedleX }
 import ./gelatin { Gelatin, Layer }
 import ./geometry { Vector, block_height, direction, xy }
 import ./goal { Goal, Target, whole_top }
+import ./grip { ticks_per_second }
 import ./scars { Scars, Stitch }
 
 pub table Experiment | title: Str  | drops: Size | needle_x: NeedleX {
@@ -72,6 +73,15 @@ pub fn lay_out(experiment: Experiment, recipe: Recipe) -> Bench {
   }
 
   Bench(gelatin, experiment.drops, experiment.needle_x)
+}
+
+// The page opens with a crack already on its way, so that there's something to steer.
+pub fn opening_bench() -> Bench {
+  var bench = lay_out(:free_play, :shelf)
+  bench.shoot()
+  bench.shoot()
+  for _ in 0..2 * ticks_per_second { _ = bench.tick() }
+  bench
 }
 
 // An old scar is an S that's upright at the bottom and the top.

@@ -3,19 +3,19 @@ import ./bench { needle_margin }
 import ./geometry { Vector }
 import ./sound
 import ./spray { Spray }
-import ./report { Report, report_on }
+import ./report { report_on }
 import ./parts { Side }
 import ./picture/shape { Shape }
-import ./experiment { Experiment, Recipe, Tool, allows, lay_out }
+import ./experiment { Experiment, Recipe, Tool, allows, lay_out, opening_bench }
 import ./grip { Paddles, tick_seconds }
 
 pub var experiment = Experiment.free_play
-pub var bench = lay_out(:free_play, :shelf)
+pub var bench = opening_bench()
 pub var spray = Spray()
 
 // The report would be too jumpy to read if it followed every tick.
 const ticks_between_reports = 12
-pub var report = Report { activity: :waiting }
+pub var report = report_on(@bench.block)
 
 // Time that has passed, but doesn't yet make a whole tick.
 var spare_seconds = 0.0
@@ -46,7 +46,12 @@ pub fn pass_time(seconds: F64) {
   }
 }
 
-pub fn current_shape() -> Shape { Shape.of(@bench.block.gelatin.grip, @bench.seconds()) }
+// Someone who has asked for less motion gets a block that bends, but doesn't quiver.
+pub fn current_shape() -> Shape {
+  grip = @bench.block.gelatin.grip
+  is_calm = Window.matches_media("(prefers-reduced-motion: reduce)")
+  if is_calm { Shape.of(grip.steadied(), 0.0) } else { Shape.of(grip, @bench.seconds()) }
+}
 
 pub fn shoot() {
   @bench.shoot()

@@ -3,9 +3,11 @@
 import test_tabs { BrowserTab, TestColor, css, open_tab }
 import ./geometry { xy }
 
+// Opens the page, and clears away the crack that it starts with.
 pub fn open_lab() -> BrowserTab {
   tab = open_tab("/")
   tab.set_frame_rate(4)
+  tab.click("Fresh block")
   tab
 }
 
