@@ -62,9 +62,10 @@ canvas.slidable { cursor: ew-resize }
   background: var(--surface);
 }
 
-.actions { display: grid; grid-template-columns: 3fr 2fr; gap: 0.5rem }
+.actions { display: grid; grid-template-columns: 1fr auto auto; gap: 0.5rem }
 .actions button { height: 2.9rem; font-size: 1.05rem }
-.actions button:not(.primary) { border-color: var(--line); background: #3a2832 }
+.actions button:not(.primary) { padding-inline: 0.7rem; background: #3a2832; font-size: 0.95rem }
+.actions button:not(.primary):hover:enabled { background: var(--line) }
 .inject { touch-action: none; user-select: none; -webkit-user-select: none }
 .inject.pumping { box-shadow: 0 0 1.1rem var(--syrup) }
 
@@ -150,6 +151,13 @@ h2 { font: 600 0.72rem var(--font-sans); letter-spacing: 0.08em; text-transform:
 .help header { display: flex; align-items: center; justify-content: space-between }
 .help h2 { margin: 0; font: 600 1.4rem var(--font-heading); letter-spacing: 0; text-transform: none; color: var(--amber) }
 .help-columns { display: grid; grid-template-columns: repeat(auto-fit, minmax(17rem, 1fr)); gap: 1.2rem 2.2rem; align-items: start }
+
+.toast { border: 1px solid var(--solved); background: var(--surface) }
+
+/* On a small picture, the toolbar's words would cover the flags. */
+@media (max-width: 64rem) {
+  .toolbar span { position: absolute; width: 1px; overflow: hidden; clip-path: inset(50%); white-space: nowrap }
+}
 
 @media (max-width: 52rem) {
   .lab { width: auto; padding: 0 0.6rem 1rem }

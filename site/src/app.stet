@@ -52,7 +52,7 @@ view Toolbar() {
   <div class="toolbar">
     <button class="small" aria-pressed={stage.shows_stress} on.click={stage.toggle_stress()}>
       <Icon name={icons.rainbow}/>
-      "See the stress"
+      <span>"See the stress"</span>
     </button>
     <button
       class="small icon"

@@ -37,6 +37,9 @@ pub view Card() {
     </header>
     <p aria-live="polite">
       match notebook.outcome {
+        :open
+          if lab.experiment == :free_play
+            and lab.bench.syringe.is_empty() => "The syringe is empty. A fresh block comes with a full one."
         :open => "{wording.brief(lab.experiment)}"
         :reached => {
           <strong>"Solved. "</strong>

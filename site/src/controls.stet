@@ -1,6 +1,7 @@
 // Buttons and sliders for what can also be done by hand in the picture.
 import icons { Icon }
 import ./bench { needle_margin }
+import ./grip { Paddles }
 import ./hands
 import ./lab
 import ./parts { Side }
@@ -11,6 +12,14 @@ pub view Controls() {
       <InjectButton/>
       <button data-tip="Shake a stalled crack loose" data-tip-keys="J" on.click={lab.jiggle()}>
         <Icon name={icons.waves}/>"Jiggle"
+      </button>
+      <button
+        data-tip="Let the paddles rest"
+        data-tip-keys="X"
+        disabled={lab.bench.paddles == Paddles {}}
+        on.click={lab.rest_paddles()}
+      >
+        "Relax"
       </button>
     </div>
     <PaddleSlider side={:left} name="Left paddle"/>

@@ -17,6 +17,8 @@ test "the paddles and the needle stay where they're dragged, up to their stops" 
   drag_across(tab, 210.0, 5.0, 327.0)
   point_at(tab, 260.0, 150.0)
   expect settings(tab) == ["50% in", "100% out", "2.0 cm"]
+  tab.click("Relax")
+  expect settings(tab) == ["at rest", "at rest", "2.0 cm"] and tab.is_disabled("Relax")
 }
 
 test "a paddle that's pushed in moves the side of the block" {

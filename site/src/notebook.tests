@@ -1,5 +1,5 @@
 import test_tabs { BrowserTab, css, wait }
-import ./page { color_at, ledger, open_lab, point_at, settings }
+import ./page { color_at, ledger, open_lab, point_at, settings, shows_syrup }
 
 with test_tabs
 
@@ -70,4 +70,26 @@ test "choosing the experiment that's already on the bench leaves it alone, and a
   tab.click("Layer cake")
   wait(500ms)
   expect ledger(tab, "syrup")[0] == "0" and color_at(tab, 150.0, 206.0).r < 160
+}
+
+test "free play says when the syringe has run dry, and its picture empties too" {
+  set_time_limit(120s)
+  tab = open_lab()
+  tab.key_down("i")
+  wait(20s)
+
+  // The barrel holds syrup from 260 to 345, and half has gone.
+  expect shows_syrup(tab, 298.0, 362.0) and not shows_syrup(tab, 310.0, 362.0)
+  expect not tab.has_text(css(".brief"), "The syringe is empty")
+  wait(21s)
+  expect tab.has_text(css(".brief"), "The syringe is empty") and ledger(tab, "syrup")[0] == "1200"
+}
+
+test "an old scar is drawn where a crack will follow it" {
+  tab = open_lab()
+  tab.click("Scars")
+  wait(500ms)
+
+  // The scar that starts at 36 cm is upright for its first 24 mm.
+  expect color_at(tab, 420.0, 285.0).g < color_at(tab, 416.0, 285.0).g - 20
 }

@@ -3,7 +3,7 @@ import ./experiment { Experiment }
 import ./goal { Goal }
 
 pub table brief(experiment: Experiment) -> Str {
-  :free_play => "Inject syrup, then drag a paddle or press on the block. Cracks curve toward whatever presses."
+  :free_play => "Inject syrup, then drag a paddle or press on the block. Cracks curve toward whatever presses. For a challenge, pick a tab above."
   :steer     => "Spill the glitter between the flags. Push one paddle in, and a crack bends toward it."
   :thumb     => "The paddles are locked. Press and hold ahead of the crack to lead it to the flags, and then let go."
   :sill      => "Slide the needle under the stiff green layer, and spread a long sheet of syrup beneath it."
