@@ -1,4 +1,5 @@
 // Which experiment is on the bench, how it's going, and which have ever been solved.
+import json { Json }
 import storage
 import widgets/toasts
 import ./experiment { Experiment, Recipe, goal_of }
@@ -13,9 +14,13 @@ pub var recipe = Recipe.shelf
 pub var progress = 0
 pub var outcome = Outcome.open
 
-live solved = storage.slot("solved", List<Text>())
+// Experiments are saved by name, so that adding or removing one loses nothing.
+data Record { solved: List<Text> = [] }
+Record is Json
 
-pub fn is_solved(experiment: Experiment) -> Bool { @solved.value.has(experiment.name) }
+live record = storage.slot("notebook", Record {})
+
+pub fn is_solved(experiment: Experiment) -> Bool { @record.value.solved.has(experiment.name) }
 
 pub fn begin(experiment: Experiment) {
   hands.let_go_of_everything()
@@ -38,5 +43,5 @@ pub fn check_goal() {
   if @outcome != :reached { return }
   sound.fanfare()
   toasts.show("Solved: {experiment.title}", kind: :success)
-  @solved.change(names => if not names.has(experiment.name) { names.push(experiment.name) })
+  @record.change(it => if not it.solved.has(experiment.name) { it.solved.push(experiment.name) })
 }
