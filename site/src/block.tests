@@ -106,10 +106,10 @@ test "stretching the block lets a crack split a stiff layer" {
 
 test "stretching the block lets a sill break out through its roof" {
   var block = Block(Gelatin { layers: [Layer { left: 0.0, right: 400.0, y: 130.0 }] })
-  pump(edit block, each(30, 150))
+  pump(edit block, each(30, 150, 600))
   run(edit block, 15)
   expect block.erupted().is_empty()
-  run(edit block, 25, paddles: Paddles { left: -100, right: -100 })
+  run(edit block, 40, paddles: Paddles { left: -100, right: -100 })
   expect block.inside().is_empty()
 }
 

@@ -16,7 +16,7 @@ pub table Activity | title: Str          | detail: Str {
   erupting         | "Erupting!"         | "The glitter rides out with the syrup, as diamonds do in magma."
   stalled          | "Stalled."          | "The tip is too weak. It needs more syrup, a stretch or a jiggle."
   pinned           | "Pinned."           | "The gelatin right under a thumb is pressed shut."
-  pooled           | "Pooled."           | "More syrup will push this sill along the stiff layer."
+  pooled           | "Pooled."           | "More syrup feeds a sill, and a hard stretch can break its roof."
 }
 
 // `opening` is the step that a growing crack last took, or the best one open to a stalled crack.

@@ -19,7 +19,7 @@ fn depths(vents: Map<Int, Cargo>) -> List<F64> {
     }
   }
 
-  piled.map(depth => 34.0 * (depth / 34.0).tanh())
+  piled.map(depth => 27.0 * (depth / 27.0).tanh())
 }
 
 fn above_top(shape: Shape, x: F64, height: F64) -> Vector {
@@ -33,7 +33,8 @@ pub fn draw_eruption(pen: Pen, shape: Shape, vents: Map<Int, Cargo>, spray: Spra
   // A drop is drawn as a streak, which is longer the faster it goes.
   pen.begin_path()
   for drop in spray.drops {
-    place = above_top(shape, drop.point.x, drop.point.y)
+    depth = piled[drop.point.x.to_int_clamped(0, 400)]
+    place = above_top(shape, drop.point.x, 0.8 * depth + drop.point.y)
     add_segment(pen, place, place + xy(-drop.velocity.x, drop.velocity.y) * 0.03)
   }
 

@@ -52,16 +52,7 @@ const nozzle = syringe_place - xy(barrel.x + 10.0, 0.0)
 // A tube runs from the syringe to the needle, which slides along the stand.
 pub fn draw_needle(pen: Pen, bench: Bench, is_free: Bool) {
   hub = needle_place(bench.needle_x)
-  pen.begin_path()
-  pen.move_to(nozzle.x, nozzle.y)
-  pen.bezier_curve_to(
-    nozzle.x - 45.0,
-    nozzle.y,
-    hub.x,
-    hub.y + (if hub.x < nozzle.x { 34.0 } else { 16.0 }),
-    hub.x,
-    hub.y,
-  )
+  trace_tube(pen, hub)
   stroke(pen, "rgb(255 240 235 / 0.28)", 4.4)
   stroke(pen, if bench.is_pumping() { "#ff3b4c" } else { "#a8102a" }, 2.2)
 
@@ -70,6 +61,16 @@ pub fn draw_needle(pen: Pen, bench: Bench, is_free: Bool) {
   pen.fill_style = "#76849b"
   fill_box(pen, hub - xy(4.0, 8.0), xy(8.0, 11.0), 1.5)
   if is_free { draw_knob(pen, hub, 8.0) }
+}
+
+// When the needle is past the nozzle, the tube doubles back above the syringe.
+fn trace_tube(pen: Pen, hub: Vector) {
+  overshoot = max(hub.x - nozzle.x + 20.0, 0.0)
+  leaving = nozzle - xy(45.0, 0.0)
+  arriving = hub + xy(-1.1 * overshoot, 34.0 - min(overshoot, 32.0))
+  pen.begin_path()
+  pen.move_to(nozzle.x, nozzle.y)
+  pen.bezier_curve_to(leaving.x, leaving.y, arriving.x, arriving.y, hub.x, hub.y)
 }
 
 pub fn draw_syringe(pen: Pen, bench: Bench) {
