@@ -1,4 +1,5 @@
-import test_tabs { css, open_tab, wait }
+import test_tabs { BrowserTab, TestColor, css, open_tab, wait }
+import ./geometry { Vector, xy }
 import ./page { color_at, ledger, open_lab, point_at, shows_syrup }
 
 with test_tabs
@@ -126,4 +127,43 @@ test "the page fits a phone, a tablet and a laptop" {
 test "random clicking breaks nothing" {
   set_time_limit(120s)
   open_lab().run_random_steps(40)
+}
+
+fn width_of(tab: BrowserTab, selector: Str) -> F64 { tab.bounding_box(css(selector)).width }
+
+test "the bars are as long as their numbers say" {
+  tab = open_lab()
+  tab.click("Inject")
+  wait(15s)
+  tab.double_click("Inject")
+  wait(4s)
+  expect ledger(tab, "syrup") == ["90", "60", "30"]
+  whole = width_of(tab, ".syrup .bar")
+  expect width_of(tab, ".syrup .bar .erupted").is_near(whole / 3.0, 1.0)
+
+  // On the first crack's scar, the gelatin's strength is 78 on a scale of 250.
+  expect tab.texts(css(".reading b"))[1] == "78"
+  expect tab.attribute(css(".reading + .reading .bar div"), "style") == "width: 31%;"
+}
+
+// The colors at 100 points along a line in the picture.
+fn colors_along(tab: BrowserTab, from: Vector, to: Vector) -> List<TestColor> {
+  points = List.filled_by(100, i => from.mix(to, F64(i) / 100.0))
+  points.map(point => color_at(tab, point.x, point.y))
+}
+
+test "glitter rides in the crack, and a fresh block has none left on top" {
+  set_time_limit(120s)
+  tab = open_lab()
+  tab.set_reduced_motion(true)
+  tab.double_click("Inject")
+  wait(2.5s)
+  down_the_crack = colors_along(tab, xy(210.5, 228.0), xy(210.5, 258.0))
+  expect 3 <= down_the_crack.count(color => color.g > 110) <= 50
+
+  bare_top = colors_along(tab, xy(190.0, 60.0), xy(230.0, 60.0))
+  wait(12s)
+  tab.click("Fresh block")
+  wait(500ms)
+  expect colors_along(tab, xy(190.0, 60.0), xy(230.0, 60.0)) == bare_top
 }

@@ -52,3 +52,13 @@ test "the help lists the keys, and they do nothing while it's open" {
   tab.click("Close")
   expect tab.count(role(:dialog)) == 0 and settings(tab)[0] == "at rest"
 }
+
+test "leaving the window lets go of the plunger" {
+  tab = open_lab()
+  tab.key_down("i")
+  wait(500ms)
+  tab.hide()
+  tab.show()
+  wait(3s)
+  expect ledger(tab, "syrup")[0] == "30"
+}

@@ -93,3 +93,15 @@ test "an old scar is drawn where a crack will follow it" {
   // The scar that starts at 36 cm is upright for its first 24 mm.
   expect color_at(tab, 420.0, 285.0).g < color_at(tab, 416.0, 285.0).g - 20
 }
+
+test "a sill keeps its record after it has drained away" {
+  tab = open_lab()
+  tab.click("Sill")
+  tab.type("Needle", "130")
+  tab.double_click("Inject")
+  wait(25s)
+  expect ledger(tab, "syrup") == ["60", "0", "60"]
+
+  // It spread 4 cm to the layer's end, as far the other way, and 1.5 cm round the end.
+  expect goal_text(tab) == ["Longest sill: 9 cm (goal 20)"]
+}
