@@ -2,15 +2,16 @@
 import ./block { Block, Spurt }
 import ./cargo { Cargo }
 import ./gelatin { Gelatin }
-import ./geometry { Vector }
+import ./geometry { Vector, right_edge }
 import ./grip { Paddles, tick_seconds }
 
 // The syringe and the vents pass a drop on every second tick, so a shot takes a second.
 pub const drops_in_a_shot = 30
 
 // The needle's place along the base, in millimeters.
-pub const needle_margin = 20
-pub type NeedleX = Int where needle_margin <= it <= 400 - needle_margin
+pub const leftmost_needle = 20
+pub const rightmost_needle = right_edge - leftmost_needle
+pub type NeedleX = Int where leftmost_needle <= it <= rightmost_needle
 
 pub type Bench {
   // What the syringe held at the start.

@@ -4,7 +4,7 @@ import ./cargo { Cargo }
 import ./crack { Crack }
 import ./fracture { Opening }
 import ./gelatin { Gelatin }
-import ./geometry { block_height, block_width }
+import ./geometry { block_height, column_of }
 import ./grip { tick_seconds }
 
 // A crack, and how soon it next tries to grow.
@@ -93,7 +93,7 @@ pub fn Block.erupt(edit self) -> List<Spurt> {
   for at in 0..@pockets.size {
     edit crack = @pockets[at].crack
     if crack.cargo.is_empty() or not has_surfaced(crack) { continue }
-    vent = crack.point(crack.upper_end()).x.to_int_clamped(0, 400)
+    vent = column_of(crack.point(crack.upper_end()).x)
     drop = crack.cargo.drip()
     @vents.get_or_insert(vent, Cargo {}).add(drop)
     spurts.push(Spurt { vent, drop })

@@ -1,6 +1,6 @@
 // Buttons and sliders for what can also be done by hand in the picture.
 import icons { Icon }
-import ./bench { needle_margin }
+import ./bench { leftmost_needle, rightmost_needle }
 import ./grip { Paddles }
 import ./hands
 import ./lab
@@ -88,8 +88,8 @@ view NeedleSlider() {
       type="range"
       aria-label="Needle"
       aria-valuetext={@centimeters}
-      min={needle_margin}
-      max={400 - needle_margin}
+      min={leftmost_needle}
+      max={rightmost_needle}
       disabled={lab.bench.is_pumping() or not lab.can_use(:needle)}
       value={@x}
       on.input={lab.move_needle(value)}

@@ -3,11 +3,12 @@ import ./bench { Bench }
 import ./block { Block }
 import ./crack { Crack }
 import ./gelatin { Gelatin }
+import ./geometry { right_edge }
 
 // A stretch of the top, in millimeters from the left side. It includes both ends.
 pub data Target { from: Int, to: Int }
 
-pub const whole_top = Target { from: 0, to: 400 }
+pub const whole_top = Target { from: 0, to: right_edge }
 
 pub type Goal = spill(flecks: Int, target: Target) | sill(centimeters: Int)
 

@@ -1,7 +1,7 @@
 // What the player's hands do to the block, and the stress that comes of it.
 import math { tau }
-import ./stress { Stress }
 import ./geometry { Vector, direction, distance }
+import ./stress { Stress }
 
 pub const ticks_per_second = 60
 pub const tick_seconds = 1.0 / F64(ticks_per_second)

@@ -1,13 +1,13 @@
 // The page's state: the bench, and the clock that runs it.
-import ./bench { needle_margin }
+import ./bench { leftmost_needle, rightmost_needle }
+import ./experiment { Experiment, Recipe, Tool, allows, lay_out, opening_bench }
 import ./geometry { Vector }
-import ./sound
-import ./spray { Spray }
-import ./report { report_on }
+import ./grip { Paddles, tick_seconds }
 import ./parts { Side }
 import ./picture/shape { Shape }
-import ./experiment { Experiment, Recipe, Tool, allows, lay_out, opening_bench }
-import ./grip { Paddles, tick_seconds }
+import ./report { report_on }
+import ./sound
+import ./spray { Spray }
 
 pub var experiment = Experiment.free_play
 pub var bench = opening_bench()
@@ -66,7 +66,9 @@ pub fn press_plunger() {
 pub fn release_plunger() { @bench.is_plunger_held = false }
 
 pub fn move_needle(x: Int) {
-  @bench.move_needle(x.clamp(needle_margin, 400 - needle_margin))
+  if can_use(:needle) {
+    @bench.move_needle(x.clamp(leftmost_needle, rightmost_needle))
+  }
 }
 
 pub fn put_thumb(point: Vector?) {

@@ -1,7 +1,7 @@
 // What has come out of the top: a mound of syrup at each vent, with its fountain and its glitter.
 import browser
 import ../cargo { Cargo }
-import ../geometry { Vector, block_height, block_width, xy }
+import ../geometry { Vector, block_height, block_width, column_of, right_edge, xy }
 import ../spray { Spray }
 import ./drawing { Pen, add_circle, add_segment, fill, linear, scatter, stroke, trace_line }
 import ./shape { Shape, origin }
@@ -10,7 +10,7 @@ import ./syrup { draw_fleck }
 // The depth of the syrup at each millimeter along the top. A mound spreads as it grows, and levels
 // off so that it never leaves the picture.
 fn depths(vents: Map<Int, Cargo>) -> List<F64> {
-  var piled = List.filled(401, 0.0)
+  var piled = List.filled(right_edge + 1, 0.0)
   for vent, spill in vents {
     size = F64(spill.syrup).sqrt()
     for x, edit depth in piled {
@@ -33,7 +33,7 @@ pub fn draw_eruption(pen: Pen, shape: Shape, vents: Map<Int, Cargo>, spray: Spra
   // A drop is drawn as a streak, which is longer the faster it goes.
   pen.begin_path()
   for drop in spray.drops {
-    depth = piled[drop.point.x.to_int_clamped(0, 400)]
+    depth = piled[column_of(drop.point.x)]
     place = above_top(shape, drop.point.x, 0.8 * depth + drop.point.y)
     add_segment(pen, place, place + xy(-drop.velocity.x, drop.velocity.y) * 0.03)
   }
@@ -41,7 +41,7 @@ pub fn draw_eruption(pen: Pen, shape: Shape, vents: Map<Int, Cargo>, spray: Spra
   stroke(pen, "#f5304a", 2.4)
   draw_mounds(pen, shape, piled)
   for i, fleck in spray.flecks {
-    depth = piled[fleck.point.x.to_int_clamped(0, 400)]
+    depth = piled[column_of(fleck.point.x)]
     rest = scatter(i, 10) * max(depth, 8.0)
     draw_fleck(pen, above_top(shape, fleck.point.x, rest + fleck.point.y), i, seconds)
   }

@@ -1,7 +1,7 @@
 // Short strokes along the way that a crack would run. They show only where the block is stressed.
 import browser
-import ../grip { Grip }
 import ../geometry { xy }
+import ../grip { Grip }
 import ./drawing { Pen, add_segment, stroke }
 import ./shape { Shape }
 
