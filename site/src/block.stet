@@ -89,6 +89,12 @@ pub fn Block.erupt(edit self) -> List<Spurt> {
   claim @pockets.sum(glitter_in) + result.sum(spurt => spurt.drop.glitter)
     == old @pockets.sum(glitter_in)
 
+  // Nothing erupts from a crack that's still buried.
+  claim @pockets.size == old @pockets.size
+  claim every at, before in old @pockets {
+    has_surfaced(before.crack) or @pockets[at].crack.cargo == before.crack.cargo
+  }
+
   var spurts = List<Spurt>()
   for at in 0..@pockets.size {
     edit crack = @pockets[at].crack
