@@ -164,7 +164,8 @@ h2 { font: 600 0.72rem var(--font-sans); letter-spacing: 0.08em; text-transform:
   h1 { font-size: 1.1rem }
   .caption { min-height: 3.3rem; font-size: 0.875rem }
   .lab > header { flex-wrap: wrap; gap: 0; padding-block: 0.5rem }
-  [role=tablist] { order: 1; width: 100% }
+  [role=tablist] { order: 1; width: 100%; justify-content: space-between; gap: 0.55rem }
+  [role=tab] { font-size: 0.8rem }
   .bench { grid-template-columns: minmax(0, 1fr); gap: 0.6rem }
   .panel { display: contents }
   .brief { order: -1 }
