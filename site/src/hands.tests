@@ -59,3 +59,18 @@ test "two fingers work the thumb and a paddle at once, and a canceled touch lets
   wait(500ms)
   expect not shows_thumb(tab, 240.0, 220.0)
 }
+
+test "a second finger on a part that's already held does nothing" {
+  tab = open_blank_tab()
+  tab.add_touch_screen()
+  tab.visit("/")
+  tab.set_frame_rate(4)
+  for (finger, x, y) in [(1, 240.0, 220.0), (2, 300.0, 220.0), (3, 40.0, 150.0), (4, 40.0, 250.0)] {
+    tab.finger_down(css("canvas"), pixels(tab, x), pixels(tab, y), finger: finger)
+  }
+
+  tab.finger_move(css("canvas"), pixels(tab, 53.0), pixels(tab, 250.0), finger: 4)
+  tab.finger_up(finger: 2)
+  wait(500ms)
+  expect shows_thumb(tab, 240.0, 220.0) and settings(tab)[0] == "at rest"
+}

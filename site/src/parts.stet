@@ -42,6 +42,6 @@ test "each part is found where it's drawn" {
 }
 
 test "a paddle is found where it has been pushed to" {
-  expect part_at(xy(75.0, 90.0), Shape {}, 150) == some(:gelatin)
-  expect part_at(xy(75.0, 90.0), Shape { squeeze: 1.0 }, 150) == some(:paddle(:left))
+  expect part_at(xy(75.0, 90.0), Shape {}, 150) is some(:gelatin)
+  expect part_at(xy(75.0, 90.0), Shape { squeeze: 1.0 }, 150) is some(:paddle(:left))
 }
