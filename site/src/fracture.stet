@@ -1,7 +1,7 @@
 // The rule of growth: a crack grows only when the stress at its tip beats the gelatin there, and it
 // turns in the direction that opens most easily.
 import ./gelatin { Spot }
-import ./geometry { Vector, at_angle, block_width }
+import ./geometry { Vector, at_angle, block_width, is_unit, xy }
 
 // A crack grows a millimeter at a time. Each time it weighs 61 turns, up to a right angle either
 // way. They're closest together near straight ahead, so that it can bend gently.
@@ -11,6 +11,18 @@ pub type Turn = Int where -sharpest_turn <= it <= sharpest_turn
 fn radians(turn: Int) -> F64 { (F64(turn * turn.abs()) / 10.0).to_radians() }
 
 const rotations = List.filled_by(2 * sharpest_turn + 1, i => at_angle(radians(i - sharpest_turn)))
+
+// A proof can't follow a sine, so the build works this out: there are 61 different turns, from a
+// right angle one way, through straight ahead, to a right angle the other.
+const is_a_fan: Bool = rotations.size == 61
+  and rotations.all(it => 0.0 <= it.x <= 1.0 and it.y.abs() <= 1.0)
+  and rotations.all(it => (it.length_squared() - 1.0).abs() <= 1e-15)
+  and (every i in 1..61 { rotations[i - 1].y < rotations[i].y })
+  and rotations[0].y == -1.0
+  and rotations[30] == xy(1.0, 0.0)
+  and rotations[60].y == 1.0
+
+claim is_a_fan
 
 // `drive` is the stress that the syrup puts on the gelatin straight ahead.
 pub data Tip { point: Vector, heading: Vector, drive: F64 }
@@ -26,8 +38,47 @@ pub fn is_within_walls(point: Vector) -> Bool {
   3.0 <= point.x <= block_width - 3.0 and point.y >= 3.0
 }
 
-// What would come of one turn. It's none if a wall is in the way.
+// The walls as the claims know them, kept apart from the code's test so that it can't move them.
+pub spec fn is_clear_of_walls(point: Vector) -> Bool {
+  point.x >= 3.0 and point.x <= 397.0 and point.y >= 3.0
+}
+
+// Where a turn would take a tip.
+pub spec fn landing(tip: Tip, turn: Turn) -> Vector {
+  tip.point + tip.heading.rotate(rotations[turn + 30])
+}
+
+// Whichever turn a tip in the block takes, it goes a millimeter, and turns a right angle at most.
+pub proof fn steps_a_millimeter_forward(tip: Tip, turn: Turn) {
+  require is_clear_of_walls(tip.point), tip.point.y <= 240.0, is_unit(tip.heading, 1e-13)
+
+  spec step = landing(tip, turn) - tip.point
+  claim is_unit(step, 1e-9) and step.dot(tip.heading) >= -1e-9
+
+  spec rotation = rotations[turn + 30]
+  prove is_a_fan
+  prove is_unit(rotation, 1e-15) and rotation.x >= 0.0
+  turning_keeps_length(tip.heading, rotation)
+  stepping_keeps_length(tip.point, tip.heading.rotate(rotation), tip.heading)
+}
+
+proof fn turning_keeps_length(heading: Vector, rotation: Vector) {
+  require is_unit(heading, 1e-13), is_unit(rotation, 1e-15), rotation.x >= 0.0
+  claim is_unit(heading.rotate(rotation), 1e-12) and heading.rotate(rotation).dot(heading) >= -1e-12
+}
+
+proof fn stepping_keeps_length(point: Vector, step: Vector, heading: Vector) {
+  require is_clear_of_walls(point), point.y <= 240.0
+  require is_unit(step, 1e-12), is_unit(heading, 1e-13), step.dot(heading) >= -1e-12
+  claim is_unit(point + step - point, 1e-9) and (point + step - point).dot(heading) >= -1e-9
+}
+
+// What would come of one turn.
 pub fn opening(tip: Tip, spot: Spot, turn: Turn) -> Opening? {
+  // Nothing but a wall rules a turn out.
+  claim (result is not none) == is_clear_of_walls(landing(tip, turn))
+  claim if result is some(way) { identical(way.to, landing(tip, turn)) }
+
   heading = tip.heading.rotate(rotations[turn + sharpest_turn])
   to = tip.point + heading
   if not is_within_walls(to) { return none }

@@ -19,5 +19,12 @@ pub fn column_of(x: F64) -> Int { x.to_int_clamped(0, right_edge) }
 // A point has no direction to itself, so that's taken to be up.
 pub fn direction(from: Vector, to: Vector) -> Vector { (to - from).normalize() else up }
 
+// Whether a vector is a millimeter long, give or take some `slack` for rounding.
+pub spec fn is_unit(vector: Vector, slack: F64) -> Bool {
+  vector.x.abs() <= 1.01
+    and vector.y.abs() <= 1.01
+    and (vector.x * vector.x + vector.y * vector.y - 1.0).abs() <= slack
+}
+
 expect direction(xy(1.0, 1.0), xy(-3.0, 1.0)) == xy(-1.0, 0.0)
 expect direction(up, up) == up
