@@ -59,6 +59,7 @@ pub fn Block.erupted(self) -> Cargo {
 
 // Adds to the crack that's open at the needle, or starts one there.
 pub fn Block.inject(edit self, needle_x: F64, dose: Cargo) {
+  proved require 3.0 <= needle_x <= 397.0
   claim @injected.syrup == old @injected.syrup + dose.syrup
   claim @injected.glitter == old @injected.glitter + dose.glitter
   claim identical(@vents, old @vents)

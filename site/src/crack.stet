@@ -1,29 +1,60 @@
 // One crack full of syrup. Only this file can change a crack's path, and only `grow` splits
 // gelatin.
 import ./cargo { Cargo }
-import ./fracture { Opening, Tip, easiest_opening, is_within_walls, opening, sharpest_turn }
+import ./fracture {
+  Opening, Tip, easiest_opening, is_clear_of_walls, opening, sharpest_turn,
+  steps_a_millimeter_forward,
+}
 import ./gelatin { Gelatin, Spot }
-import ./geometry { Vector, direction, distance, up, xy }
+import ./geometry { Vector, direction, distance, is_unit, up, xy }
 import ./scars { Stitch }
+
+part proofs/crack
 
 // The head is the end that left the needle first. Either end can grow or close.
 pub type End = tail | head
 
-// The path runs from the tail to the head, and its points are a millimeter apart.
+// The path runs from the tail to the head.
 pub type Crack { pub readonly path: List<Vector>, pub cargo: Cargo = Cargo {} }
   claim @path.size >= 2
+  // It stays clear of the sides and the base, and gets no further than one step past the top.
+  claim every point in @path { is_clear_of_walls(point) and point.y <= 241.1 }
+  // It's all in one piece, with its points a millimeter apart.
+  claim every i in 1..@path.size { are_a_step_apart(@path[i - 1], @path[i]) }
+  // Any change but growth, even one that's added later, can only take points off an end.
+  claim every method except [grow] {
+    @path.size <= old @path.size
+      and (identical(@path[..], (old @path)[..@path.size])
+        or identical(@path[..], (old @path)[old @path.size - @path.size..]))
+  }
+
+spec fn are_a_step_apart(a: Vector, b: Vector) -> Bool {
+  is_unit(a - b, 1e-9) and is_unit(b - a, 1e-9)
+}
 
 // How far the needle reaches up into the block.
 pub const needle_height = 10.0
 
 // The nick that a needle leaves.
 pub fn Crack.at_needle(x: F64) -> Crack {
+  proved require 3.0 <= x <= 397.0
   claim result.cargo == Cargo {}
+  claim result.path == [xy(x, 10.0), xy(x, 11.0)]
 
   Crack { path: [xy(x, needle_height), xy(x, needle_height) + up] }
 }
 
-pub fn Crack.point(self, end: End) -> Vector { @inward(end, 0) }
+pub fn Crack.point(self, end: End) -> Vector {
+  claim identical(result, if end == :tail { @path[0] } else { @path[@path.size - 1] })
+
+  @inward(end, 0)
+}
+
+// The crack's last millimeter at one end, pointing outward.
+spec fn Crack.last_step(self, end: End) -> Vector {
+  last = @path.size - 1
+  if end == :tail { @path[0] - @path[1] } else { @path[last] - @path[last - 1] }
+}
 
 fn Crack.inward(self, end: End, steps: Int) -> Vector {
   if end == :tail { @path[steps] } else { @path[@path.size - 1 - steps] }
@@ -66,20 +97,30 @@ fn Crack.height(self) -> F64 {
 }
 
 pub fn Crack.tip(self, end: End) -> Tip {
+  // A tip has its own end's place and drive, and points the way that the crack runs there.
+  claim identical(result.point, @point(end)) and identical(result.drive, @drive(end))
+  claim is_unit(result.heading, 1e-13) and is_close(result.heading, @last_step(end))
+
+  proof normalizing_changes_little(@last_step(end))
   Tip { point: @point(end), heading: direction(@inward(end, 1), @point(end)), drive: @drive(end) }
 }
 
-fn spot_of(tip: Tip, gelatin: Gelatin) -> Spot { gelatin.spot_at(tip.point, tip.heading) }
+spec fn is_close(a: Vector, b: Vector) -> Bool {
+  (a.x - b.x).abs() <= 1e-8 and (a.y - b.y).abs() <= 1e-8
+}
 
 // The way that this end is closest to growing.
 pub fn Crack.prospect(self, end: End, gelatin: Gelatin) -> Opening? {
-  easiest_opening(@tip(end), spot_of(@tip(end), gelatin))
+  tip = @tip(end)
+  easiest_opening(tip, gelatin.spot_at(tip.point, tip.heading))
 }
 
 // Grows one end by a millimeter if it can, and returns the opening that it took.
 pub fn Crack.grow(edit self, end: End, gelatin: Gelatin) -> Opening? {
+  proved require @point(end).y < 240.0
+
   spec tip = old @tip(end)
-  spec spot = spot_of(tip, gelatin)
+  spec spot = gelatin.spot_at(tip.point, tip.heading)
 
   // It grows only when the stress beats the gelatin, and then by just that one step.
   claim if result is some(taken) {
@@ -102,12 +143,17 @@ pub fn Crack.grow(edit self, end: End, gelatin: Gelatin) -> Opening? {
     }
   }
 
-  // It never breaks out through a side or the base, and growing doesn't change what it holds.
-  claim if result is some(taken) { is_within_walls(taken.to) }
+  // It never doubles back or breaks out through a wall, and growing doesn't change what it holds.
+  claim if result is some(taken) {
+    is_clear_of_walls(taken.to) and (taken.to - tip.point).dot(tip.heading) >= -1e-9
+  }
+
   claim @cargo == old @cargo
 
   way = try @prospect(end, gelatin)
   if way.ease() <= 0 { return none }
+  proof openings_are_steps(tip, spot)
+  proof a_step_is_short(tip.point, way.to)
   if end == :head { @path.push(way.to) } else { @path.insert(0, way.to) }
   way
 }

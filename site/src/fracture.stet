@@ -3,6 +3,8 @@
 import ./gelatin { Spot }
 import ./geometry { Vector, at_angle, block_width, is_unit, xy }
 
+part proofs/fracture
+
 // A crack grows a millimeter at a time. Each time it weighs 61 turns, up to a right angle either
 // way. They're closest together near straight ahead, so that it can bend gently.
 pub const sharpest_turn = 30
@@ -34,9 +36,7 @@ pub data Opening { to: Vector, stress: i32, strength: i32 }
 pub fn Opening.ease(self) -> Int { Int(@stress) - Int(@strength) }
 
 // Cracks stay off the paddles and the base, and can only leave by the top.
-pub fn is_within_walls(point: Vector) -> Bool {
-  3.0 <= point.x <= block_width - 3.0 and point.y >= 3.0
-}
+fn is_within_walls(point: Vector) -> Bool { 3.0 <= point.x <= block_width - 3.0 and point.y >= 3.0 }
 
 // The walls as the claims know them, kept apart from the code's test so that it can't move them.
 pub spec fn is_clear_of_walls(point: Vector) -> Bool {
@@ -53,24 +53,13 @@ pub proof fn steps_a_millimeter_forward(tip: Tip, turn: Turn) {
   require is_clear_of_walls(tip.point), tip.point.y <= 240.0, is_unit(tip.heading, 1e-13)
 
   spec step = landing(tip, turn) - tip.point
-  claim is_unit(step, 1e-9) and step.dot(tip.heading) >= -1e-9
+  claim is_unit(step, 1e-10) and step.dot(tip.heading) >= -1e-9
 
   spec rotation = rotations[turn + 30]
   prove is_a_fan
   prove is_unit(rotation, 1e-15) and rotation.x >= 0.0
   turning_keeps_length(tip.heading, rotation)
   stepping_keeps_length(tip.point, tip.heading.rotate(rotation), tip.heading)
-}
-
-proof fn turning_keeps_length(heading: Vector, rotation: Vector) {
-  require is_unit(heading, 1e-13), is_unit(rotation, 1e-15), rotation.x >= 0.0
-  claim is_unit(heading.rotate(rotation), 1e-12) and heading.rotate(rotation).dot(heading) >= -1e-12
-}
-
-proof fn stepping_keeps_length(point: Vector, step: Vector, heading: Vector) {
-  require is_clear_of_walls(point), point.y <= 240.0
-  require is_unit(step, 1e-12), is_unit(heading, 1e-13), step.dot(heading) >= -1e-12
-  claim is_unit(point + step - point, 1e-9) and (point + step - point).dot(heading) >= -1e-9
 }
 
 // What would come of one turn.
