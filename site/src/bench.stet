@@ -47,6 +47,8 @@ pub fn Bench.is_pumping(self) -> Bool {
 
 // The needle stays put while it's pumping, or it would nick the block at every millimeter.
 pub fn Bench.move_needle(edit self, x: NeedleX) {
+  claim @needle_x == if old @is_pumping() { old @needle_x } else { x }
+
   if not @is_pumping() { @needle_x = x }
 }
 
@@ -55,6 +57,12 @@ pub fn Bench.jiggle(edit self) { @block.gelatin.grip.jiggle(1.0) }
 // Returns the drops that erupted.
 pub fn Bench.tick(edit self) -> List<Spurt> {
   claim @supply == old @supply
+
+  // A drop goes in on every second tick of pumping, where the needle is, and at no other time.
+  claim @needle_x == old @needle_x
+  claim before Block.inject(_, x, _) { x == F64(old @needle_x) }
+  claim @syringe.syrup
+    == old @syringe.syrup - (if old @is_pumping() and @ticks % 2 == 0 { 1 } else { 0 })
 
   @ticks += 1
   passes_drops = @ticks % 2 == 0

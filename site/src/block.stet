@@ -4,7 +4,7 @@ import ./cargo { Cargo }
 import ./crack { Crack }
 import ./fracture { Opening }
 import ./gelatin { Gelatin }
-import ./geometry { block_height, column_of }
+import ./geometry { block_height, column_of, xy }
 import ./grip { tick_seconds }
 
 // A crack, and how soon it next tries to grow.
@@ -62,7 +62,22 @@ pub fn Block.inject(edit self, needle_x: F64, dose: Cargo) {
   proved require 3.0 <= needle_x <= 397.0
   claim @injected.syrup == old @injected.syrup + dose.syrup
   claim @injected.glitter == old @injected.glitter + dose.glitter
-  claim identical(@vents, old @vents)
+  claim identical(@vents, old @vents) and identical(@gelatin, old @gelatin)
+
+  // Syrup enters at the needle's point, and nowhere else.
+  claim @pockets.size >= old @pockets.size
+  claim every at, before in old @pockets {
+    identical(@pockets[at], before)
+      or (starts_at_needle(before.crack, needle_x)
+        and identical(@pockets[at].crack.path, before.crack.path))
+  }
+
+  claim if any before in old @pockets { starts_at_needle(before.crack, needle_x) } {
+    @pockets.size == old @pockets.size
+  } else {
+    @pockets.size == old @pockets.size + 1
+      and @pockets[@pockets.size - 1].crack.path == [xy(needle_x, 10.0), xy(needle_x, 11.0)]
+  }
 
   if @pockets.find_where(pocket => is_on_needle(pocket.crack, needle_x)) is some(at) {
     @pockets[at].crack.cargo.add(dose)
@@ -75,7 +90,13 @@ pub fn Block.inject(edit self, needle_x: F64, dose: Cargo) {
   @injected.add(dose)
 }
 
+spec fn starts_at_needle(crack: Crack, needle_x: F64) -> Bool {
+  crack.path[0] == xy(needle_x, 10.0)
+}
+
 fn is_on_needle(crack: Crack, needle_x: F64) -> Bool {
+  claim result == starts_at_needle(crack, needle_x)
+
   crack.is_plugged() and crack.point(:tail).x == needle_x
 }
 

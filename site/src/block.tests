@@ -120,3 +120,18 @@ test "a later crack follows a scar with no steering, and one that starts far fro
   expect (vent_after(edit block) - steered).abs() <= 5
   expect 90 < vent_after(edit block, needle_x: 100.0) < 110
 }
+
+test "syrup goes into the crack that's on the needle, and one a millimeter away gets none" {
+  var block = Block(Gelatin {})
+  for x in [200.0, 201.0, 200.0, 160.0] { block.inject(x, Cargo.mixed(2)) }
+  expect block.pockets.map(pocket => (pocket.crack.point(:tail).x, pocket.crack.cargo.syrup))
+    == [(200.0, 4), (201.0, 2), (160.0, 2)]
+}
+
+test "a crack that has left the needle behind gets no more from it" {
+  var block = Block(Gelatin {})
+  pump(edit block, 60)
+  run(edit block, 3)
+  block.inject(200.0, Cargo.mixed(2))
+  expect block.pockets.map(pocket => pocket.crack.cargo.syrup) == [60, 2]
+}
