@@ -195,12 +195,31 @@ pub fn Crack.split_off_head(edit self) -> Crack {
   sheet
 }
 
+// What it means to meet: an end of `crack` is less than 2.5 mm from a point of `other`.
+pub spec fn runs_into(crack: Crack, other: Crack) -> Bool {
+  any point in other.path {
+    (crack.path[0] - point).length() < 2.5
+      or (crack.path[crack.path.size - 1] - point).length() < 2.5
+  }
+}
+
 // Whether either end of this crack has run into the other.
 pub fn Crack.touches(self, other: Crack) -> Bool {
+  claim result == runs_into(self, other)
+
   other.passes_near(@point(:head)) or other.passes_near(@point(:tail))
 }
 
 fn Crack.passes_near(self, point: Vector) -> Bool {
+  proved require is_in_block(point)
+  claim result == any own in @path { (point - own).length() < 2.5 }
+
+  prove every at, own in @path {
+    if (point - own).length() < 2.5 { distance(@middle(), point) < @length() / 2.0 + 4.0 }
+  } by {
+    near_the_path_is_near_the_middle(self, at, point)
+  }
+
   distance(@middle(), point) < @length() / 2.0 + 4.0
     and @path.any(own => distance(own, point) < 2.5)
 }

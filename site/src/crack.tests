@@ -37,3 +37,14 @@ test "a crack that meets a stiff layer turns an elbow, which splits off and stil
   sheet = crack.split_off_head()
   expect crack.touches(sheet) and not crack.touches(Crack.at_needle(205.0))
 }
+
+test "an end touches any part of another crack from 2.4 mm away, but not from 2.6" {
+  var long = filled(80)
+  grow_until_stuck(edit long, Gelatin {})
+  beside = long.path[each(0, 55, 110)]
+  gap = each(-2.6, -2.4, 2.4, 2.6)
+  far_end = beside + xy(gap + 1.0.copysign(gap), 0.0)
+  path: List<Vector> = [beside + xy(gap, 0.0), far_end]
+  short = Crack { path: if each(true, false) { path } else { path.reversed() } }
+  expect short.touches(long) == (gap.abs() < 2.5)
+}
