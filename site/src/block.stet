@@ -1,7 +1,7 @@
 // The block and everything in it. Its claims are the rule of counting: all the syrup and glitter
 // that's been injected is either inside the block or erupted.
 import ./cargo { Cargo }
-import ./crack { Crack }
+import ./crack { Crack, runs_into }
 import ./fracture { Opening }
 import ./gelatin { Gelatin }
 import ./geometry { block_height, column_of, xy }
@@ -134,18 +134,44 @@ pub fn Block.erupt(edit self) -> List<Spurt> {
 pub fn Block.move_cracks(edit self, pumping_at: F64?) {
   claim @injected == old @injected and identical(@vents, old @vents)
 
-  for at in 0..@pockets.size {
-    is_fed = pumping_at is some(x) and is_on_needle(@pockets[at].crack, x)
-    if not is_fed { close_behind(edit @pockets[at].crack, edit @gelatin) }
-    if outlet(@pockets, at) is some(other) {
-      drop = @pockets[at].crack.cargo.drip()
-      @pockets[other].crack.cargo.add(drop)
-    } else if advance(edit @pockets[at], @gelatin) is some(sheet) {
-      @pockets.push(Pocket { crack: sheet })
-    }
+  // Each crack has just one move.
+  claim Block.move_crack.calls.size == old @pockets.size
+  claim before Block.move_crack(_, at, _) { at == Block.move_crack.calls.size }
+
+  for at in 0..@pockets.size { @move_crack(at, pumping_at) }
+  @pockets.retain(pocket => not pocket.crack.cargo.is_empty() or pocket.crack.path.size > 2)
+}
+
+// One crack closes behind, and then either drains into another or gets on with growing.
+fn Block.move_crack(edit self, at: Int, pumping_at: F64?) {
+  require 0 <= at < @pockets.size
+  claim @injected == old @injected and identical(@vents, old @vents)
+  claim old @pockets.size <= @pockets.size <= old @pockets.size + 1
+
+  // The only other crack that can change is one that it drains into, which gains a drop.
+  claim every other, before in old @pockets {
+    other == at
+      or identical(@pockets[other], before)
+      or (can_drain(@pockets[at].crack, before.crack)
+        and identical(@pockets[other].crack.path, before.crack.path)
+        and syrup_in(@pockets[other]) == syrup_in(before) + 1)
   }
 
-  @pockets.retain(pocket => not pocket.crack.cargo.is_empty() or pocket.crack.path.size > 2)
+  claim syrup_in(@pockets[at]) >= syrup_in(old @pockets[at]) - 1
+
+  // A new crack can only be a sheet that has split off this one's head.
+  claim if @pockets.size > old @pockets.size {
+    identical(@pockets[old @pockets.size].crack.point(:tail), @pockets[at].crack.point(:head))
+  }
+
+  is_fed = pumping_at is some(x) and is_on_needle(@pockets[at].crack, x)
+  if not is_fed { close_behind(edit @pockets[at].crack, edit @gelatin) }
+  if outlet(@pockets, at) is some(other) {
+    drop = @pockets[at].crack.cargo.drip()
+    @pockets[other].crack.cargo.add(drop)
+  } else if advance(edit @pockets[at], @gelatin) is some(sheet) {
+    @pockets.push(Pocket { crack: sheet })
+  }
 }
 
 // Gelatin springs shut wherever too little syrup is holding it apart.
@@ -156,9 +182,26 @@ fn close_behind(edit crack: Crack, edit gelatin: Gelatin) {
   if crack.drive(end) < 6.0 and crack.pinch(end) is some(stitch) { gelatin.scars.add(stitch) }
 }
 
+// Syrup only floats upward, and only into a crack that's still open.
+spec fn can_drain(from: Crack, into: Crack) -> Bool {
+  runs_into(from, into)
+    and into.path[into.path.size / 2].y > from.path[from.path.size / 2].y
+    and into.cargo.syrup > 0
+}
+
 // When two cracks meet, the syrup floats into the higher one. This finds the one that the crack at
 // `at` is draining into.
 pub fn outlet(pockets: [Pocket], at: Int) -> Int? {
+  require 0 <= at < pockets.size
+
+  spec from = pockets[at].crack
+  claim if result is some(other) {
+    0 <= other < pockets.size and can_drain(from, pockets[other].crack)
+  }
+
+  claim (result is not none)
+    == (from.cargo.syrup > 0 and any pocket in pockets { can_drain(from, pocket.crack) })
+
   crack = pockets[at].crack
   if crack.cargo.is_empty() { return none }
   pockets.find_where(pocket => {
@@ -171,6 +214,9 @@ pub fn outlet(pockets: [Pocket], at: Int) -> Int? {
 fn advance(edit pocket: Pocket, gelatin: Gelatin) -> Crack? {
   claim syrup_in(pocket) + (result?.cargo.syrup else 0) == syrup_in(old pocket)
   claim glitter_in(pocket) + (result?.cargo.glitter else 0) == glitter_in(old pocket)
+  claim if result is some(sheet) {
+    sheet.cargo.syrup == 1 and identical(sheet.point(:tail), pocket.crack.point(:head))
+  }
 
   pocket.still_ticks += 1
   pocket.progress += pocket.pace * tick_seconds

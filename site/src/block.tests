@@ -135,3 +135,19 @@ test "a crack that has left the needle behind gets no more from it" {
   block.inject(200.0, Cargo.mixed(2))
   expect block.pockets.map(pocket => pocket.crack.cargo.syrup) == [60, 2]
 }
+
+// A block with two cracks: an upright one, and a fresh nick of 4 drops that's `gap` to its side.
+fn nick_beside_a_crack(gap: F64) -> Block {
+  var block = Block(Gelatin {})
+  pump(edit block, 14)
+  block.inject(200.0 + gap, Cargo.mixed(4))
+  block
+}
+
+test "a crack drains into a higher one that it meets, a drop a tick, and not across a gap" {
+  gap = each(-3.0, -2.0, 2.0, 3.0)
+  var block = nick_beside_a_crack(gap)
+  for _ in 0..2 { block.move_cracks(200.0) }
+  held = block.pockets.map(pocket => (pocket.crack.cargo.syrup, pocket.crack.cargo.glitter))
+  expect held == if gap.abs() < 2.5 { [(16, 8), (2, 1)] } else { [(14, 7), (4, 2)] }
+}

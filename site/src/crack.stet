@@ -187,6 +187,7 @@ pub fn Crack.split_off_head(edit self) -> Crack {
   require @path.size > 2
   claim identical(@path[..], (old @path)[..old @path.size - 1])
   claim identical(result.path[..], (old @path)[old @path.size - 2..])
+  claim result.cargo.syrup == min(old @cargo.syrup, 1)
   claim @cargo.syrup + result.cargo.syrup == old @cargo.syrup
   claim @cargo.glitter + result.cargo.glitter == old @cargo.glitter
 
