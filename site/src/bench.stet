@@ -1,9 +1,10 @@
 // The block with the syringe under it and the player's hands on it, moved on a tick at a time.
 import ./block { Block, Spurt }
 import ./cargo { Cargo }
+import ./crack { Crack }
 import ./gelatin { Gelatin }
 import ./geometry { Vector, right_edge }
-import ./grip { Paddles, tick_seconds }
+import ./grip { Grip, Paddles, tick_seconds }
 
 // The syringe and the vents pass a drop on every second tick, so a shot takes a second.
 pub const drops_in_a_shot = 30
@@ -64,6 +65,15 @@ pub fn Bench.tick(edit self) -> List<Spurt> {
   claim @syringe.syrup
     == old @syringe.syrup - (if old @is_pumping() and @ticks % 2 == 0 { 1 } else { 0 })
 
+  // The block follows the hands once, and then every tip feels it as it is, ringing and all.
+  claim identical(@block.gelatin.layers, old @block.gelatin.layers)
+  claim identical(@block.gelatin.grip, ticked(old @block.gelatin.grip, old @paddles, old @thumb))
+  claim Block.move_cracks.calls.size == 1
+  claim before Crack.grow(_, _, felt) {
+    identical(felt.layers, old @block.gelatin.layers)
+      and identical(felt.grip, ticked(old @block.gelatin.grip, old @paddles, old @thumb))
+  }
+
   @ticks += 1
   passes_drops = @ticks % 2 == 0
   pumping_at = if @is_pumping() { some(F64(@needle_x)) } else { none }
@@ -75,4 +85,10 @@ pub fn Bench.tick(edit self) -> List<Spurt> {
   @block.gelatin.grip.tick(@paddles, @thumb)
   @block.move_cracks(pumping_at)
   if passes_drops { @block.erupt() } else { [] }
+}
+
+spec fn ticked(grip: Grip, paddles: Paddles, thumb: Vector?) -> Grip {
+  var later = grip
+  later.tick(paddles, thumb)
+  later
 }

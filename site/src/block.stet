@@ -1,7 +1,7 @@
 // The block and everything in it. Its claims are the rule of counting: all the syrup and glitter
 // that's been injected is either inside the block or erupted.
 import ./cargo { Cargo }
-import ./crack { Crack, runs_into }
+import ./crack { Crack, End, runs_into }
 import ./fracture { Opening }
 import ./gelatin { Gelatin }
 import ./geometry { block_height, column_of, xy }
@@ -32,6 +32,11 @@ pub type Block {
 }
   claim @injected.syrup == @pockets.sum(syrup_in) + @vents.values().sum(spill => spill.syrup)
   claim @injected.glitter == @pockets.sum(glitter_in) + @vents.values().sum(spill => spill.glitter)
+  claim every pocket in @pockets { keeps_pace(pocket) }
+
+spec fn keeps_pace(pocket: Pocket) -> Bool {
+  13.0 <= pocket.pace <= 46.0 and 0.0 <= pocket.progress < 1.0
+}
 
 fn syrup_in(pocket: Pocket) -> Int { pocket.crack.cargo.syrup }
 fn glitter_in(pocket: Pocket) -> Int { pocket.crack.cargo.glitter }
@@ -100,7 +105,15 @@ fn is_on_needle(crack: Crack, needle_x: F64) -> Bool {
   crack.is_plugged() and crack.point(:tail).x == needle_x
 }
 
-pub fn has_surfaced(crack: Crack) -> Bool { crack.point(crack.upper_end()).y >= block_height }
+spec fn is_buried(crack: Crack) -> Bool {
+  crack.path[0].y < 240.0 and crack.path[crack.path.size - 1].y < 240.0
+}
+
+pub fn has_surfaced(crack: Crack) -> Bool {
+  claim result == not is_buried(crack)
+
+  crack.point(crack.upper_end()).y >= block_height
+}
 
 // Lets a drop out of each crack that has reached the top.
 pub fn Block.erupt(edit self) -> List<Spurt> {
@@ -138,8 +151,16 @@ pub fn Block.move_cracks(edit self, pumping_at: F64?) {
   claim Block.move_crack.calls.size == old @pockets.size
   claim before Block.move_crack(_, at, _) { at == Block.move_crack.calls.size }
 
+  // Every tip feels the same layers and the same hands. Only the scars change along the way.
+  claim differs_only_in_scars(@gelatin, old @gelatin)
+  claim before Crack.grow(_, _, felt) { differs_only_in_scars(felt, old @gelatin) }
+
   for at in 0..@pockets.size { @move_crack(at, pumping_at) }
   @pockets.retain(pocket => not pocket.crack.cargo.is_empty() or pocket.crack.path.size > 2)
+}
+
+pub spec fn differs_only_in_scars(a: Gelatin, b: Gelatin) -> Bool {
+  identical(a.layers, b.layers) and identical(a.grip, b.grip)
 }
 
 // One crack closes behind, and then either drains into another or gets on with growing.
@@ -163,6 +184,11 @@ fn Block.move_crack(edit self, at: Int, pumping_at: F64?) {
   claim if @pockets.size > old @pockets.size {
     identical(@pockets[old @pockets.size].crack.point(:tail), @pockets[at].crack.point(:head))
   }
+
+  // Both of its ends grow by the gelatin as it is, and only draining stops it from advancing.
+  claim differs_only_in_scars(@gelatin, old @gelatin)
+  claim every Crack.grow(_, _, felt) returned _ { identical(felt, @gelatin) }
+  claim advance.calls.size == (if outlet returned none { 1 } else { 0 })
 
   is_fed = pumping_at is some(x) and is_on_needle(@pockets[at].crack, x)
   if not is_fed { close_behind(edit @pockets[at].crack, edit @gelatin) }
@@ -212,11 +238,24 @@ pub fn outlet(pockets: [Pocket], at: Int) -> Int? {
 
 // Grows a crack when it's due to. If it turns an elbow, this returns the sheet that splits off.
 fn advance(edit pocket: Pocket, gelatin: Gelatin) -> Crack? {
+  proved require keeps_pace(pocket)
+  claim keeps_pace(pocket)
   claim syrup_in(pocket) + (result?.cargo.syrup else 0) == syrup_in(old pocket)
   claim glitter_in(pocket) + (result?.cargo.glitter else 0) == glitter_in(old pocket)
   claim if result is some(sheet) {
     sheet.cargo.syrup == 1 and identical(sheet.point(:tail), pocket.crack.point(:head))
   }
+
+  // It gets over a fifth of the way to its next try in each tick, so it's due at least every fifth.
+  spec is_due = old pocket.progress + old pocket.pace * tick_seconds >= 1.0
+  claim is_due or pocket.progress >= old pocket.progress + 0.21
+
+  // When it's due, a buried crack with syrup in it tries its head, and its tail if that's free.
+  spec tries = is_due and old pocket.crack.cargo.syrup > 0 and is_buried(old pocket.crack)
+  spec is_tail_free = old pocket.crack.path[0].y != 10.0
+  claim Crack.grow(end: End.head).calls.size == (if tries { 1 } else { 0 })
+  claim Crack.grow(end: End.tail).calls.size == (if tries and is_tail_free { 1 } else { 0 })
+  claim before Crack.grow(_, _, felt) { identical(felt, gelatin) }
 
   pocket.still_ticks += 1
   pocket.progress += pocket.pace * tick_seconds
@@ -235,6 +274,9 @@ fn advance(edit pocket: Pocket, gelatin: Gelatin) -> Crack? {
 
 // The more easily a crack has opened, the sooner it tries again.
 fn Pocket.note(edit self, step: Opening) {
+  proved require step.ease() > 0
+  claim 13.0 <= @pace <= 46.0 and identical(@progress, old @progress)
+
   @pace = min(slowest_pace + F64(step.ease()) / 3500.0, fastest_pace)
   @last_step = step
   @still_ticks = 0

@@ -151,3 +151,19 @@ test "a crack drains into a higher one that it meets, a drop a tick, and not acr
   held = block.pockets.map(pocket => (pocket.crack.cargo.syrup, pocket.crack.cargo.glitter))
   expect held == if gap.abs() < 2.5 { [(16, 8), (2, 1)] } else { [(14, 7), (4, 2)] }
 }
+
+test "a jiggle spreads a stalled sill at its tail as well as its head" {
+  var block = Block(Gelatin { layers: [Layer { left: 0.0, right: 400.0, y: 130.0 }] })
+  pump(edit block, 60)
+  run(edit block, 15)
+  stalled = only_crack(block)
+  run(edit block, 3)
+  expect only_crack(block) == stalled
+
+  block.gelatin.grip.jiggle(1.0)
+  run(edit block, 3)
+  for end in End.all {
+    expect (only_crack(block).point(end).x - 200.0).abs()
+      > (stalled.point(end).x - 200.0).abs() + 1.5
+  }
+}
