@@ -124,10 +124,26 @@ pub fn Block.erupt(edit self) -> List<Spurt> {
   claim @pockets.sum(glitter_in) + result.sum(spurt => spurt.drop.glitter)
     == old @pockets.sum(glitter_in)
 
-  // Nothing erupts from a crack that's still buried.
-  claim @pockets.size == old @pockets.size
+  // Nothing erupts from a crack that's still buried, and one drop does from any other that has one.
+  claim @pockets.size == old @pockets.size and identical(@gelatin, old @gelatin)
   claim every at, before in old @pockets {
-    has_surfaced(before.crack) or @pockets[at].crack.cargo == before.crack.cargo
+    identical(@pockets[at].crack.path, before.crack.path)
+      and if is_buried(before.crack) {
+        @pockets[at].crack.cargo == before.crack.cargo
+      } else {
+        syrup_in(@pockets[at]) == max(syrup_in(before) - 1, 0)
+      }
+  }
+
+  // A drop comes out where a crack breaks the top, and its glitter is counted at that vent.
+  claim every spurt in result {
+    any before in old @pockets { opens_at(before.crack, spurt.vent) }
+  }
+
+  claim every vent: Int {
+    glitter_at(@vents, vent)
+      == glitter_at(old @vents, vent)
+        + result.sum(spurt => if spurt.vent == vent { spurt.drop.glitter } else { 0 })
   }
 
   var spurts = List<Spurt>()
@@ -142,6 +158,14 @@ pub fn Block.erupt(edit self) -> List<Spurt> {
 
   spurts
 }
+
+spec fn opens_at(crack: Crack, vent: Int) -> Bool {
+  any end: End {
+    crack.point(end).y >= 240.0 and crack.point(end).x.to_int() == some(vent)
+  }
+}
+
+spec fn glitter_at(vents: Map<Int, Cargo>, vent: Int) -> Int { vents.get(vent)?.glitter else 0 }
 
 // Moves every crack on by a tick. A needle that's pumping holds the tail of its crack open.
 pub fn Block.move_cracks(edit self, pumping_at: F64?) {

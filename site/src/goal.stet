@@ -36,6 +36,8 @@ pub fn Goal.progress(self, block: Block) -> Int {
 
 // Glitter counts by the vent that it came out of, wherever it then flutters down.
 fn flecks_on(target: Target, block: Block) -> Int {
+  claim result + flecks_missed(target, block) == flecks_erupted(block)
+
   var flecks = 0
   for vent, spill in block.vents {
     if target.from <= vent <= target.to { flecks += spill.glitter }
@@ -44,12 +46,31 @@ fn flecks_on(target: Target, block: Block) -> Int {
   flecks
 }
 
+spec fn flecks_erupted(block: Block) -> Int { block.vents.values().sum(spill => spill.glitter) }
+
+spec fn flecks_missed(target: Target, block: Block) -> Int {
+  block.vents.entry_list()
+    .sum((MapEntry { key: vent, value: spill }) => if vent < target.from or vent > target.to {
+      spill.glitter
+    } else {
+      0
+    })
+}
+
 // How many millimeters of a crack lie along a stiff layer.
 fn sill_length(crack: Crack, gelatin: Gelatin) -> Int {
   crack.path[1..].count(point => gelatin.material_at(point) == :seam)
 }
 
 pub fn Goal.outcome(self, bench: Bench) -> Outcome {
+  // Only glitter that has erupted on target counts, and only glitter that has missed is given up
+  // on.
+  claim if self is :spill(flecks, target) {
+    missed = flecks_missed(target, bench.block)
+    (result == :reached) == (flecks_erupted(bench.block) - missed >= flecks)
+      and (result == :out_of_reach) == (bench.supply.glitter - missed < flecks)
+  }
+
   progress = @progress(bench.block)
   if progress >= @needed() { return :reached }
   is_hopeless = match self {
