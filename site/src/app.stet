@@ -2,8 +2,11 @@ import icons { Icon }
 import widgets/tabs
 import widgets/toasts
 import widgets/tooltips
+import ./bench { Bench }
+import ./block { Block }
 import ./card { Card, ExperimentTabs }
 import ./controls { Controls }
+import ./crack { Crack }
 import ./gauge { Caption, Gauge }
 import ./hands
 import ./help { Help }
@@ -11,6 +14,12 @@ import ./keys
 import ./ledger { Ledger }
 import ./sound
 import ./stage { Stage }
+
+// The rules are proved of these ways to fill, nick and grow a crack, so the page may use no other.
+claim never uses Block.inject except [Bench.tick]
+claim never uses Crack.at_needle except [Block.inject]
+claim never uses Crack.grow except [Block.move_cracks]
+claim never uses Block.move_cracks except [Bench.tick]
 
 view Page() {
   var shows_help = false

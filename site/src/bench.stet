@@ -29,8 +29,19 @@ pub type Bench {
   // Whatever has left the syringe has gone into the block.
   claim @syringe.syrup + @block.injected.syrup == @supply.syrup
   claim @syringe.glitter + @block.injected.glitter == @supply.glitter
+  // The syringe stays evenly mixed, with a fleck in every second drop.
+  claim (2 * @syringe.glitter - @syringe.syrup).abs() <= 1
+  // Only time moves syrup or cracks. The controls don't, even one that's added later.
+  claim every method except [tick] {
+    @supply == old @supply
+      and @syringe == old @syringe
+      and identical(@block.pockets, old @block.pockets)
+      and identical(@block.vents, old @block.vents)
+  }
 
 pub fn Bench.new(gelatin: Gelatin, drops: Size, needle_x: NeedleX) -> Bench {
+  claim result.syringe.syrup == drops and result.block.pockets.is_empty()
+
   supply = Cargo.mixed(drops)
   Bench { supply, syringe: supply, block: Block(gelatin), needle_x }
 }

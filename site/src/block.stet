@@ -42,7 +42,7 @@ fn syrup_in(pocket: Pocket) -> Int { pocket.crack.cargo.syrup }
 fn glitter_in(pocket: Pocket) -> Int { pocket.crack.cargo.glitter }
 
 pub fn Block.new(gelatin: Gelatin) -> Block {
-  claim result.injected == Cargo {}
+  claim result.injected == Cargo {} and result.pockets.is_empty()
 
   Block { gelatin }
 }
