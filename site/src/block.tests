@@ -167,3 +167,30 @@ test "a jiggle spreads a stalled sill at its tail as well as its head" {
       > (stalled.point(end).x - 200.0).abs() + 1.5
   }
 }
+
+test "a pumping needle holds open its own crack, and no other" {
+  var block = Block(Gelatin {})
+  pump(edit block, 60)
+  var elsewhere = copy block
+  for _ in 0..ticks_per_second {
+    block.move_cracks(200.0)
+    elsewhere.move_cracks(100.0)
+  }
+
+  expect only_crack(block).point(:tail).y == needle_height
+  expect only_crack(elsewhere).point(:tail).y > 30.0
+}
+
+test "a tail closes until the syrup presses on it by 6, and no further" {
+  var block = Block(Gelatin {})
+  pump(edit block, 60)
+  var crack = only_crack(block), gelatin = Gelatin {}
+  while crack.grow(:head, gelatin) is not none {}
+  var longer = crack
+  for _ in 0..100 {
+    if crack.drive(:tail) < 6.0 { longer = crack }
+    close_behind(edit crack, edit gelatin)
+  }
+
+  expect crack.drive(:tail) >= 6.0 and crack.path == longer.path[1..]
+}

@@ -48,3 +48,20 @@ test "an end touches any part of another crack from 2.4 mm away, but not from 2.
   short = Crack { path: if each(true, false) { path } else { path.reversed() } }
   expect short.touches(long) == (gap.abs() < 2.5)
 }
+
+// The drives at the tail and the head of a straight crack that's 36 mm long, to the nearest unit.
+fn drives(drops: Size, heading: Vector) -> List<Int> {
+  path = List.filled_by(37, i => xy(200.0, 100.0) + heading * F64(i))
+  crack = Crack { path, cargo: Cargo.mixed(drops) }
+  End.all.map(end => crack.drive(end).round().to_int_clamped())
+}
+
+// The pressure is 100 for 36 drops, and 260 at most. Standing upright moves up to 34 of it upward.
+test drives {
+  36, xy(1.0, 0.0)  => [100, 100]
+  36, up            => [66, 134]
+  36, xy(0.0, -1.0) => [134, 66]
+  9, up             => [0, 50]
+  0, up             => [0, 0]
+  360, xy(1.0, 0.0) => [260, 260]
+}

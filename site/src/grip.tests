@@ -41,3 +41,31 @@ test "a jiggle pulls hard for a moment, and dies away" {
   expect hardest > 45.0
   expect grip.stress_at(middle).pull_across(up).is_near(8.0, 0.1)
 }
+
+// The most that the grip shears the middle of the block, over the next second.
+fn hardest_shear(edit grip: Grip, thumb: Vector? = none) -> F64 {
+  var hardest = 0.0
+  for _ in 0..ticks_per_second {
+    grip.tick(Paddles {}, thumb)
+    hardest = max(hardest, (grip.stress_at(middle) - grip.steadied().stress_at(middle)).xy.abs())
+  }
+
+  hardest
+}
+
+test "a jiggle shears the block too, and a second one never cancels it" {
+  var grip = Grip {}
+  grip.jiggle(1.0)
+  for _ in 0..each(0..30) { grip.tick(Paddles {}, none) }
+  grip.jiggle(1.0)
+  expect grip.bounce.speed.abs() > 20.0
+
+  // A hard shake is a shear of 22, less what's damped on the way out.
+  expect 19.0 < hardest_shear(edit grip) < 26.5
+}
+
+test "a thumb that scrubs shakes the block, and one that rests doesn't" {
+  var grip = held(Paddles {}, thumb: middle)
+  expect hardest_shear(edit grip, thumb: middle) < 0.01
+  expect 1.0 < hardest_shear(edit grip, thumb: middle + xy(20.0, 0.0)) < 1.4
+}
