@@ -33,6 +33,26 @@ test "the count follows two shots from the syringe, through the block and out of
   expect shows_syrup(tab, 206.0, 60.0)
 }
 
+test "the figures on the page add up at every frame of a shot" {
+  tab = open_lab()
+  tab.set_frame_rate(10)
+  tab.click("Inject")
+  var has_seen_odd_drop = false
+  for _ in 0..12 {
+    wait(100ms)
+    left = tab.texts(css(".account h2 span")).filter_map(text => text.cut(' ').0.to_int())
+    for at, (name, supply) in [("syrup", 1200), ("glitter", 600)] {
+      [injected, inside, erupted] =
+        ledger(tab, name).filter_map(it => it.to_int()) else panic("no sum")
+      expect injected == inside + erupted and injected + left[at] == supply
+    }
+
+    has_seen_odd_drop = has_seen_odd_drop or left[0] % 2 == 1
+  }
+
+  expect has_seen_odd_drop
+}
+
 test "holding the button or the syringe goes on injecting until it's let go" {
   tab = open_lab()
   wait(500ms)
@@ -74,6 +94,15 @@ test "the gauge and the caption follow a crack that a squeeze brings to a stop" 
   tab.type("Right paddle", "100")
   wait(6s)
   expect tab.texts(css(".reading b"))[0].to_int() is some(70..=78)
+  expect tab.is_visible("Stalled.") and tab.is_visible("the gelatin holds")
+}
+
+test "the gauge says that the gelatin holds when the stress only just falls short" {
+  tab = open_lab()
+  tab.click("Shake")
+  tab.click("Inject")
+  wait(10s)
+  expect tab.texts(css(".reading b"))[0].to_int() is some(95..=100)
   expect tab.is_visible("Stalled.") and tab.is_visible("the gelatin holds")
 }
 

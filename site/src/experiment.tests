@@ -102,3 +102,37 @@ test "a goal is out of reach just when too little glitter is left" {
   run(edit bench, 20.0)
   expect outcome(:steer, bench) == :out_of_reach
 }
+
+fn tools_in(experiment: Experiment) -> List<Tool> {
+  Tool.all.filter(tool => allows(experiment, tool))
+}
+
+test tools_in {
+  :free_play => [:paddles, :thumb, :needle]
+  :steer     => [:paddles]
+  :thumb     => [:thumb]
+  :sill      => [:needle]
+  :lid       => [:paddles]
+  :shake     => [:thumb]
+  :scars     => [:needle]
+  :diamonds  => [:paddles, :thumb]
+}
+
+test "two short sills don't add up to a long one" {
+  var bench = start(:sill, 1, needle_x: 140)
+  run(edit bench, 15.0)
+  first = Goal.sill(20).progress(bench.block)
+  bench.move_needle(290)
+  bench.shoot()
+  run(edit bench, 15.0)
+  expect bench.block.pockets.size == 2 and first >= 4
+  expect Goal.sill(20).progress(bench.block) <= first + 1
+}
+
+test "a sill is out of reach once all the syrup has erupted, and not while some is inside" {
+  var bench = start(:sill, 8)
+  run(edit bench, 8.0)
+  expect bench.syringe.is_empty() and outcome(:sill, bench) == :open
+  run(edit bench, 20.0)
+  expect outcome(:sill, bench) == :out_of_reach
+}

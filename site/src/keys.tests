@@ -44,6 +44,15 @@ test "the arrow keys move a thumb, which lifts on Escape or when the focus leave
   expect not shows_thumb(tab, 240.0, 194.0)
 }
 
+test "the arrow keys put no thumb down where it's locked" {
+  tab = open_lab()
+  tab.click("Steer")
+  tab.focus(css("canvas"))
+  for key in ["left", "left", "down"] { tab.press(key) }
+  wait(500ms)
+  expect not shows_thumb(tab, 240.0, 194.0)
+}
+
 test "the help lists the keys, and they do nothing while it's open" {
   tab = open_lab()
   tab.click("How it works")

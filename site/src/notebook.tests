@@ -40,6 +40,7 @@ test "wasting the syringe says so, and a fresh block starts over even while Inje
   tab.pointer_down()
   wait(14s)
   expect tab.is_disabled("Inject") and tab.has_text(css(".brief"), "isn’t enough left")
+  expect tab.count(css("[role=tab]:has(.solved)")) == 0
   tab.press_in("Fresh block", "enter")
   wait(1s)
   expect ledger(tab, "syrup") == ["0", "0", "0"]

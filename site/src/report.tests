@@ -1,4 +1,4 @@
-import ./bench { Bench, run }
+import ./bench { Bench, NeedleX, run }
 import ./gelatin { Layer }
 import ./geometry { xy }
 import ./grip { Paddles }
@@ -47,4 +47,44 @@ test "the gauge has the stress ahead while a crack grows, and behind once a thum
   expect story(edit bench, 6) == [:rising, :pinned]
   pinned = report_on(bench.block).opening else panic("no reading")
   expect pinned.stress <= pinned.strength
+}
+
+test "a squeezed crack runs sideways before it stalls" {
+  var bench = two_shots_under([])
+  run(edit bench, 2.0)
+  bench.paddles = Paddles { left: 100, right: 100 }
+  expect story(edit bench, 15) == [:rising, :flattening, :stalled]
+}
+
+// Two shots that a thumb has brought to a stop, with a third on its way from `needle_x`.
+fn shot_after_a_pinned_one(needle_x: NeedleX) -> Bench {
+  var bench = two_shots_under([])
+  bench.thumb = xy(200.0, 200.0)
+  run(edit bench, 10.0)
+  bench.move_needle(needle_x)
+  bench.shoot()
+  bench
+}
+
+test "a crack that's moving is reported before a fuller one that's stuck" {
+  var bench = shot_after_a_pinned_one(60)
+  expect report_on(bench.block).activity == :pinned
+  expect story(edit bench, 2) == [:rising]
+}
+
+test "when a crack joins a stuck one, the gauge doesn't show the stuck one's old step" {
+  var bench = shot_after_a_pinned_one(200)
+  while report_on(bench.block).activity != :joining and bench.seconds() < 30.0 { _ = bench.tick() }
+  expect report_on(bench.block) == Report { activity: :joining, opening: none }
+}
+
+test "the gauge leaves out a tail that the needle has plugged, however hard it's pressed" {
+  var bench = Bench(Gelatin {}, 30, 200)
+  bench.thumb = xy(200.0, 40.0)
+  bench.shoot()
+  run(edit bench, 6.0)
+  crack = bench.block.pockets[0].crack
+  expect crack.is_plugged()
+  reading = report_on(bench.block).opening else panic("no reading")
+  expect (reading.to - crack.point(:head)).length() < 1.01 and reading.stress <= reading.strength
 }
