@@ -146,6 +146,17 @@ test "a jiggle moves the top of the block, unless less motion has been asked for
   expect has_moved != is_reduced
 }
 
+test "the bench waits while its tab is hidden" {
+  tab = open_lab()
+  tab.double_click("Inject")
+  wait(3s)
+  tab.hide()
+  wait(30s)
+  tab.show()
+  wait(1s)
+  expect ledger(tab, "syrup") == ["60", "60", "0"]
+}
+
 test "the page fits a phone, a tablet and a laptop" {
   tab = open_lab()
   tab.resize(each(340, 390, 860, 1280), 720)

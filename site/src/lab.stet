@@ -13,6 +13,9 @@ pub var experiment = Experiment.free_play
 pub var bench = opening_bench()
 pub var spray = Spray()
 
+// The fountain is only for show, but it shows each fleck that has erupted.
+tested claim @spray.flecks.size == @bench.block.erupted().glitter
+
 // The report would be too jumpy to read if it followed every tick.
 const ticks_between_reports = 12
 pub var report = report_on(@bench.block)
