@@ -78,13 +78,17 @@ test "when a crack joins a stuck one, the gauge doesn't show the stuck one's old
   expect report_on(bench.block) == Report { activity: :joining, opening: none }
 }
 
-test "the gauge leaves out a tail that the needle has plugged, however hard it's pressed" {
-  var bench = Bench(Gelatin {}, 30, 200)
-  bench.thumb = xy(200.0, 40.0)
+test "the gauge leaves out a tail that the needle has plugged, even if it's the nearer to growing" {
+  var bench = Bench(Gelatin {}, 24, 200)
+  bench.paddles = Paddles { left: 100, right: 100 }
+  run(edit bench, 3.0)
   bench.shoot()
-  run(edit bench, 6.0)
+  run(edit bench, 3.0)
+  bench.thumb = bench.block.pockets[0].crack.point(:head)
+  run(edit bench, 3.0)
   crack = bench.block.pockets[0].crack
-  expect crack.is_plugged()
   reading = report_on(bench.block).opening else panic("no reading")
+  expect crack.is_plugged()
+  expect crack.prospect(:tail, bench.block.gelatin) is some(way) and way.ease() > reading.ease()
   expect (reading.to - crack.point(:head)).length() < 1.01 and reading.stress <= reading.strength
 }
