@@ -183,7 +183,7 @@ pub fn Block.move_cracks(edit self, pumping_at: F64?) {
   @pockets.retain(pocket => not pocket.crack.cargo.is_empty() or pocket.crack.path.size > 2)
 }
 
-pub spec fn differs_only_in_scars(a: Gelatin, b: Gelatin) -> Bool {
+spec fn differs_only_in_scars(a: Gelatin, b: Gelatin) -> Bool {
   identical(a.layers, b.layers) and identical(a.grip, b.grip)
 }
 
@@ -212,7 +212,16 @@ fn Block.move_crack(edit self, at: Int, pumping_at: F64?) {
   // Both of its ends grow by the gelatin as it is, and only draining stops it from advancing.
   claim differs_only_in_scars(@gelatin, old @gelatin)
   claim every Crack.grow(_, _, felt) returned _ { identical(felt, @gelatin) }
-  claim advance.calls.size == (if outlet returned none { 1 } else { 0 })
+  claim before outlet(_, asked) { asked == at }
+  claim if outlet returned none {
+    advance.calls.size == 1
+  } else {
+    advance never called and syrup_in(@pockets[at]) == syrup_in(old @pockets[at]) - 1
+  }
+
+  // It advances from where it had got to, and keeps what comes of that.
+  claim before advance(pocket, _) { identical(pocket.progress, old @pockets[at].progress) }
+  claim every advance(pocket, _) returned _ { identical(pocket, @pockets[at]) }
 
   is_fed = pumping_at is some(x) and is_on_needle(@pockets[at].crack, x)
   if not is_fed { close_behind(edit @pockets[at].crack, edit @gelatin) }
