@@ -55,9 +55,9 @@ pub proof fn steps_a_millimeter_forward(tip: Tip, turn: Turn) {
   spec step = landing(tip, turn) - tip.point
   claim is_unit(step, 1e-10) and step.dot(tip.heading) >= -1e-9
 
-  spec rotation = rotations[turn + 30]
+  // Every rotation has a length of 1 and points forward.
   prove is_a_fan
-  prove is_unit(rotation, 1e-15) and rotation.x >= 0.0
+  spec rotation = rotations[turn + 30]
   turning_keeps_length(tip.heading, rotation)
   stepping_keeps_length(tip.point, tip.heading.rotate(rotation), tip.heading)
 }

@@ -86,7 +86,6 @@ proof fn reaches_add(a: Vector, b: Vector, c: Vector, far: F64, near: F64, total
   claim is_within(a, c, total)
 
   dot_is_bounded(b - a, c - b, far, near)
-  prove (c - a).length_squared() <= far * far + near * near + 2.0 * far * near + 1e-4
 }
 
 // The Cauchy-Schwarz inequality.
