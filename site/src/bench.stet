@@ -68,7 +68,7 @@ pub fn Bench.jiggle(edit self) { @block.gelatin.grip.jiggle(1.0) }
 
 // Returns the drops that erupted.
 pub fn Bench.tick(edit self) -> List<Spurt> {
-  claim @supply == old @supply
+  claim @supply == old @supply and @ticks == old @ticks + 1
 
   // A drop goes in on every second tick of pumping, where the needle is, and at no other time.
   claim @needle_x == old @needle_x
@@ -80,6 +80,10 @@ pub fn Bench.tick(edit self) -> List<Spurt> {
   claim identical(@block.gelatin.layers, old @block.gelatin.layers)
   claim identical(@block.gelatin.grip, ticked(old @block.gelatin.grip, old @paddles, old @thumb))
   claim Block.move_cracks.calls.size == 1
+  claim before Block.move_cracks(block, _) {
+    identical(block.gelatin.scars, old @block.gelatin.scars)
+  }
+
   claim before Crack.grow(_, _, felt) {
     identical(felt.layers, old @block.gelatin.layers)
       and identical(felt.grip, ticked(old @block.gelatin.grip, old @paddles, old @thumb))

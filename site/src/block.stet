@@ -38,6 +38,11 @@ spec fn keeps_pace(pocket: Pocket) -> Bool {
   13.0 <= pocket.pace <= 46.0 and 0.0 <= pocket.progress < 1.0
 }
 
+// Whatever has become of its cargo, the crack lies where it did, and is as near to its next try.
+spec fn is_unmoved(pocket: Pocket, before: Pocket) -> Bool {
+  identical(pocket.crack.path, before.crack.path) and identical(pocket.progress, before.progress)
+}
+
 fn syrup_in(pocket: Pocket) -> Int { pocket.crack.cargo.syrup }
 fn glitter_in(pocket: Pocket) -> Int { pocket.crack.cargo.glitter }
 
@@ -73,8 +78,7 @@ pub fn Block.inject(edit self, needle_x: F64, dose: Cargo) {
   claim @pockets.size >= old @pockets.size
   claim every at, before in old @pockets {
     identical(@pockets[at], before)
-      or (starts_at_needle(before.crack, needle_x)
-        and identical(@pockets[at].crack.path, before.crack.path))
+      or (starts_at_needle(before.crack, needle_x) and is_unmoved(@pockets[at], before))
   }
 
   claim if any before in old @pockets { starts_at_needle(before.crack, needle_x) } {
@@ -127,7 +131,7 @@ pub fn Block.erupt(edit self) -> List<Spurt> {
   // Nothing erupts from a crack that's still buried, and one drop does from any other that has one.
   claim @pockets.size == old @pockets.size and identical(@gelatin, old @gelatin)
   claim every at, before in old @pockets {
-    identical(@pockets[at].crack.path, before.crack.path)
+    is_unmoved(@pockets[at], before)
       and if is_buried(before.crack) {
         @pockets[at].crack.cargo == before.crack.cargo
       } else {
@@ -198,7 +202,7 @@ fn Block.move_crack(edit self, at: Int, pumping_at: F64?) {
     other == at
       or identical(@pockets[other], before)
       or (can_drain(@pockets[at].crack, before.crack)
-        and identical(@pockets[other].crack.path, before.crack.path)
+        and is_unmoved(@pockets[other], before)
         and syrup_in(@pockets[other]) == syrup_in(before) + 1)
   }
 
