@@ -1,4 +1,4 @@
-import test_tabs { BrowserTab, TestColor, css, open_tab, wait }
+import test_tabs { BrowserTab, TestColor, css, open_blank_tab, open_tab, wait }
 import ./geometry { Vector, xy }
 import ./page { color_at, ledger, open_lab, point_at, shows_syrup }
 
@@ -162,6 +162,21 @@ test "the page fits a phone, a tablet and a laptop" {
   tab.resize(each(340, 390, 860, 1280), 720)
   expect not tab.overflows_horizontally(css("html"))
   expect tab.bounding_box("Inject").y < 660.0
+}
+
+fn open_in_window(width: Int, pixel_ratio: F64) -> BrowserTab {
+  tab = open_blank_tab()
+  tab.resize(width, 720, pixel_ratio: pixel_ratio)
+  tab.visit("/")
+  tab.set_frame_rate(4)
+  wait(500ms)
+  tab
+}
+
+test "the syringe shows when the canvas opens at a browser's default width of 300" {
+  tab = open_in_window(319, 1.0)
+  expect tab.bounding_box(css("canvas")).width.round() == 300.0
+  expect shows_syrup(tab, 298.0, 360.0)
 }
 
 test "random clicking breaks nothing" {
