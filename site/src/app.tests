@@ -164,9 +164,9 @@ test "the page fits a phone, a tablet and a laptop" {
   expect tab.bounding_box("Inject").y < 660.0
 }
 
-fn open_in_window(width: Int, pixel_ratio: F64) -> BrowserTab {
+fn open_in_window(width: Int) -> BrowserTab {
   tab = open_blank_tab()
-  tab.resize(width, 720, pixel_ratio: pixel_ratio)
+  tab.resize(width, 720)
   tab.visit("/")
   tab.set_frame_rate(4)
   wait(500ms)
@@ -174,9 +174,29 @@ fn open_in_window(width: Int, pixel_ratio: F64) -> BrowserTab {
 }
 
 test "the syringe shows when the canvas opens at a browser's default width of 300" {
-  tab = open_in_window(319, 1.0)
+  tab = open_in_window(319)
   expect tab.bounding_box(css("canvas")).width.round() == 300.0
   expect shows_syrup(tab, 298.0, 360.0)
+}
+
+// Whether the canvas has a pixel for each of the screen's, both across and down.
+fn is_fitted(tab: BrowserTab, pixel_ratio: F64) -> Bool {
+  box = tab.bounding_box(css("canvas"))
+  [("width", box.width), ("height", box.height)].all(((side, length)) => {
+    tab.attribute(css("canvas"), side)?.to_float() is some(pixels)
+      and pixels.is_near(length * pixel_ratio, 3.0)
+  })
+}
+
+test "the canvas fits the screen, whatever size the window opens at or changes to" {
+  set_time_limit(120s)
+  tab = open_in_window(each(315..325))
+  expect is_fitted(tab, 1.0)
+  for (width, pixel_ratio) in [(390, 3.0), (700, 1.25), (1280, 1.0)] {
+    tab.resize(width, 720, pixel_ratio: pixel_ratio)
+    wait(500ms)
+    expect is_fitted(tab, pixel_ratio)
+  }
 }
 
 test "random clicking breaks nothing" {
