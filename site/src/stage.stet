@@ -56,7 +56,8 @@ fn look(film: OffscreenCanvas) -> scene.Look {
 // The canvas gets a pixel for each of the screen's, up to a size that stays quick to paint.
 fn fit_to_screen(canvas: HTMLCanvasElement) {
   width = (F64(canvas.client_width) * window.device_pixel_ratio).to_int_clamped(260, 2080)
-  if canvas.width == width { return }
+  height = (F64(width) * picture_height / picture_width).to_int_clamped(1, 2080)
+  if canvas.width == width and canvas.height == height { return }
   canvas.width = width
-  canvas.height = (F64(width) * picture_height / picture_width).to_int_clamped(1, 2080)
+  canvas.height = height
 }
