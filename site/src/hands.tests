@@ -1,5 +1,5 @@
 import test_tabs { BrowserTab, css, open_blank_tab, wait }
-import ./page { color_at, open_lab, pixels, point_at, settings, shows_thumb }
+import ./page { color_at, ledger, open_lab, pixels, point_at, settings, shows_thumb }
 
 with test_tabs
 
@@ -73,4 +73,30 @@ test "a second finger on a part that's already held does nothing" {
   tab.finger_up(finger: 2)
   wait(500ms)
   expect shows_thumb(tab, 240.0, 220.0) and settings(tab)[0] == "at rest"
+}
+
+test "the plunger stays down until both the button and the I key have let go" {
+  tab = open_lab()
+  wait(500ms)
+  tab.hover("Inject")
+  tab.pointer_down()
+  tab.key_down("i")
+  is_key_first = each(true, false)
+  if is_key_first { tab.key_up("i") } else { tab.pointer_up() }
+  wait(4s)
+  if is_key_first { tab.pointer_up() } else { tab.key_up("i") }
+  wait(2s)
+  expect ledger(tab, "syrup")[0] == "120"
+}
+
+test "a thumb that a pointer holds stays down through Escape, or when the focus leaves" {
+  tab = open_lab()
+  point_at(tab, 240.0, 220.0)
+  tab.pointer_down()
+  tab.press(each("tab", "escape"))
+  wait(500ms)
+  expect shows_thumb(tab, 240.0, 220.0)
+  tab.pointer_up()
+  wait(500ms)
+  expect not shows_thumb(tab, 240.0, 220.0)
 }
