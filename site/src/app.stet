@@ -11,6 +11,7 @@ import ./gauge { Caption, Gauge }
 import ./hands
 import ./help { Help }
 import ./keys
+import ./lab
 import ./ledger { Ledger }
 import ./sound
 import ./stage { Stage }
@@ -20,6 +21,9 @@ claim never uses Block.inject except [Bench.tick]
 claim never uses Crack.at_needle except [Block.inject]
 claim never uses Crack.grow except [Block.move_cracks]
 claim never uses Block.move_cracks except [Bench.tick]
+
+// Only hands knows whether another hand still has hold of a part, so only it may let one go.
+claim never uses lab.release_plunger except [hands.release]
 
 view Page() {
   var shows_help = false

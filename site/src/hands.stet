@@ -9,6 +9,13 @@ data Hold { part: Part, from: Vector, setting: Int }
 
 var holds = Map<Int, Hold>()
 
+// Nothing else that's done takes a part out of a pointer's hand.
+tested claim @holds.all((_, hold) => match hold.part {
+  :plunger => lab.bench.is_plunger_held
+  :gelatin => lab.bench.thumb is not none
+  else => true
+})
+
 // The part under the pointer, which decides the cursor.
 pub var hovered: Part? = none
 
