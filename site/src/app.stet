@@ -24,11 +24,12 @@ claim never uses Block.move_cracks except [Bench.tick]
 
 // Only hands knows whether another hand still has hold of a part, so only it may let one go.
 claim never uses lab.release_plunger except [hands.release]
+claim never uses lab.lift_thumb except [hands.release]
 
 view Page() {
   var shows_help = false
 
-  <div class="lab dark" on.keydown={keys.press(event)} on.keyup={keys.lift(event)}>
+  <div class="lab dark" on.keydown={keys.press(event)} on.keyup={hands.lift_key(event)}>
     <header>
       <h1>"Magma in a Gelatin Block"</h1>
       <ExperimentTabs/>

@@ -1,4 +1,4 @@
-// What each pointer has hold of. Two fingers can work two parts at once.
+// What each pointer or key has hold of. Two fingers can work two parts at once.
 import ./geometry { Vector, xy }
 import ./lab
 import ./parts { Part, part_at, thumb_point }
@@ -8,6 +8,9 @@ import ./picture/shape { picture_width }
 data Hold { part: Part, from: Vector, setting: Int }
 
 var holds = Map<Int, Hold>()
+
+// The key that's holding the plunger down, which it may share with a pointer.
+var plunger_key: Text? = none
 
 // Nothing else that's done takes a part out of a pointer's hand.
 tested claim @holds.all((_, hold) => match hold.part {
@@ -40,9 +43,11 @@ pub fn take_hold(event: PointerEvent) {
   if part_under(event) is some(part) { grab(event, part) }
 }
 
-// A part can only be in one hand at a time.
+fn is_held_by_pointer(part: Part) -> Bool { @holds.any((_, hold) => hold.part == part) }
+
+// A part can only be held by one pointer at a time.
 pub fn grab(event: PointerEvent, part: Part) {
-  if event.button != 0 or @holds.any((_, hold) => hold.part == part) { return }
+  if event.button != 0 or is_held_by_pointer(part) { return }
   setting = match part {
     :paddle(side) => lab.push_of(side)
     else => lab.bench.needle_x
@@ -77,13 +82,30 @@ pub fn let_go(event: PointerEvent) {
   if @holds.swap_remove(event.id) is some(hold) { release(hold.part) }
 }
 
-fn release(part: Part) {
-  if part == :gelatin { lab.put_thumb(none) }
-  if part == :plunger { lab.release_plunger() }
+fn key_of(event: KeyEvent) -> Text { event.key.lower_ascii() }
+
+pub fn hold_plunger(event: KeyEvent) {
+  @plunger_key = key_of(event)
+  lab.press_plunger()
+}
+
+pub fn lift_key(event: KeyEvent) {
+  if @plunger_key is some(held) and held == key_of(event) {
+    @plunger_key = none
+    release(:plunger)
+  }
+}
+
+// Lets a part go, unless something still has hold of it.
+pub fn release(part: Part) {
+  if is_held_by_pointer(part) { return }
+  if part == :gelatin { lab.lift_thumb() }
+  if part == :plunger and @plunger_key is none { lab.release_plunger() }
 }
 
 pub fn let_go_of_everything() {
   @holds = Map()
+  @plunger_key = none
   release(:gelatin)
   release(:plunger)
 }

@@ -1,6 +1,7 @@
 // The keyboard's shortcuts, and the arrow keys that move the thumb.
 import widgets/shortcuts { Command }
 import ./geometry { xy }
+import ./hands
 import ./lab
 import ./notebook
 import ./parts { within_block }
@@ -32,14 +33,10 @@ pub fn press(event: KeyEvent) {
     :rest => lab.rest_paddles()
     :jiggle => lab.jiggle()
     _ if event.repeat => return
-    :inject => lab.press_plunger()
+    :inject => hands.hold_plunger(event)
     :polarize => stage.toggle_stress()
     :fresh_block => notebook.begin(lab.experiment)
   }
-}
-
-pub fn lift(event: KeyEvent) {
-  if event.key.lower_ascii() == Shortcut.inject.keys { lab.release_plunger() }
 }
 
 fn nudge_paddles(left: Int, right: Int) {

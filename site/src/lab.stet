@@ -74,9 +74,11 @@ pub fn move_needle(x: Int) {
   }
 }
 
-pub fn put_thumb(point: Vector?) {
+pub fn put_thumb(point: Vector) {
   if can_use(:thumb) { @bench.thumb = point }
 }
+
+pub fn lift_thumb() { @bench.thumb = none }
 
 pub fn jiggle() {
   @bench.jiggle()

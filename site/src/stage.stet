@@ -25,8 +25,10 @@ pub view Stage() {
     on.pointerup={hands.let_go(event)}
     on.pointercancel={hands.let_go(event)}
     on.contextmenu.prevent={}
-    on.keydown={if event.key == "Escape" { lab.put_thumb(none) } else { keys.move_thumb(event) }}
-    on.blur={lab.put_thumb(none)}
+    on.keydown={
+      if event.key == "Escape" { hands.release(:gelatin) } else { keys.move_thumb(event) }
+    }
+    on.blur={hands.release(:gelatin)}
   ></canvas>
 }
 
