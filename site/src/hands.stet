@@ -84,6 +84,13 @@ pub fn let_go(event: PointerEvent) {
 
 fn key_of(event: KeyEvent) -> Text { event.key.lower_ascii() }
 
+// A page test can't rename a key while it's down, as Option, AltGr or a change of layout does.
+test "a key is the same key when it comes up under another name" {
+  pressed = key_of(KeyEvent { key: "i", code: "KeyI" })
+  expect key_of(KeyEvent { key: each("I", "Dead", "í", "ш"), code: "KeyI" }) == pressed
+  expect key_of(KeyEvent { key: "i", code: "KeyG" }) != pressed
+}
+
 pub fn hold_plunger(event: KeyEvent) {
   @plunger_key = key_of(event)
   lab.press_plunger()
