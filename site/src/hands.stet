@@ -82,9 +82,10 @@ pub fn let_go(event: PointerEvent) {
   if @holds.swap_remove(event.id) is some(hold) { release(hold.part) }
 }
 
-fn key_of(event: KeyEvent) -> Text { event.key.lower_ascii() }
+// A key is known by its place, since Option, AltGr or a change of layout can rename it while it's
+// down.
+fn key_of(event: KeyEvent) -> Text { event.code }
 
-// A page test can't rename a key while it's down, as Option, AltGr or a change of layout does.
 test "a key is the same key when it comes up under another name" {
   pressed = key_of(KeyEvent { key: "i", code: "KeyI" })
   expect key_of(KeyEvent { key: each("I", "Dead", "í", "ш"), code: "KeyI" }) == pressed
