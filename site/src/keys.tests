@@ -71,3 +71,13 @@ test "leaving the window lets go of the plunger" {
   wait(3s)
   expect ledger(tab, "syrup")[0] == "30"
 }
+
+test "the arrow keys still slide the needle after a shot, though not during it" {
+  tab = open_lab()
+  tab.focus("Needle")
+  for key in ["right", "i", "right"] { tab.press(key) }
+  expect tab.value("Needle") == "151"
+  wait(2s)
+  tab.press("right")
+  expect settings(tab)[2] == "15.2 cm"
+}
