@@ -81,3 +81,24 @@ test "the arrow keys still slide the needle after a shot, though not during it" 
   tab.press("right")
   expect settings(tab)[2] == "15.2 cm"
 }
+
+test "no shortcut takes the focus from the control that has it, even by emptying the syringe" {
+  set_time_limit(120s)
+  tab = open_lab()
+  (experiment, control) = each(
+    ("Shake", "Inject"),
+    ("Shake", "Jiggle"),
+    ("Steer", "Relax"),
+    ("Steer", "Left paddle"),
+    ("Steer", "Right paddle"),
+    ("Sill", "Needle"),
+  )
+  tab.click(experiment)
+  tab.press("d")
+  tab.focus(control)
+  for shortcut in Shortcut.all {
+    tab.press(shortcut.keys)
+    wait(500ms)
+    expect tab.is_focused(control)
+  }
+}
