@@ -65,12 +65,12 @@ canvas.slidable { cursor: ew-resize }
 .actions { display: grid; grid-template-columns: 1fr auto auto; gap: 0.5rem }
 .actions button { height: 2.9rem; font-size: 1.05rem }
 .actions button:not(.primary) { padding-inline: 0.7rem; background: #3a2832; font-size: 0.95rem }
-.actions button:not(.primary):hover:enabled { background: var(--line) }
+.actions button:not(.primary):hover:not([aria-disabled=true]) { background: var(--line) }
 .inject { touch-action: none; user-select: none; -webkit-user-select: none }
 .inject.pumping { box-shadow: 0 0 1.1rem var(--syrup) }
 
 .slider { display: grid; grid-template-columns: 5.6rem 1fr 4.2rem; align-items: center; gap: 0.4rem }
-.slider:has(:disabled) input { opacity: 0.4 }
+.slider input:is(:disabled, [aria-disabled=true]) { opacity: 0.4 }
 .slider > * { grid-area: auto }
 
 /* A slider has no fill, since a paddle's rests in the middle. */

@@ -1,4 +1,5 @@
-// Buttons and sliders for what can also be done by hand in the picture.
+// Buttons and sliders for what can also be done by hand in the picture. One that's out of use for
+// now says so by aria-disabled, since `disabled` would take the keyboard's focus away from it.
 import icons { Icon }
 import ./bench { leftmost_needle, rightmost_needle }
 import ./grip { Paddles }
@@ -16,7 +17,7 @@ pub view Controls() {
       <button
         data-tip="Let the paddles rest"
         data-tip-keys="X"
-        disabled={lab.bench.paddles == Paddles {}}
+        aria-disabled={lab.bench.paddles == Paddles {}}
         on.click={lab.rest_paddles()}
       >
         "Relax"
@@ -36,7 +37,7 @@ view InjectButton() {
     data-tip="Hold for more"
     data-tip-keys="I"
     class.pumping={lab.bench.is_pumping()}
-    disabled={lab.bench.syringe.is_empty()}
+    aria-disabled={lab.bench.syringe.is_empty()}
     on.pointerdown={hands.grab(event, :plunger)}
     on.pointermove={}
     on.pointerup={hands.let_go(event)}
@@ -90,7 +91,8 @@ view NeedleSlider() {
       aria-valuetext={@centimeters}
       min={leftmost_needle}
       max={rightmost_needle}
-      disabled={lab.bench.is_pumping() or not lab.can_use(:needle)}
+      disabled={not lab.can_use(:needle)}
+      aria-disabled={lab.bench.is_pumping()}
       value={@x}
       on.input={lab.move_needle(value)}
     />
