@@ -10,10 +10,10 @@ import ../stress { Stress }
 import ./shape { Shape }
 
 // The fringes are worked out on a grid of cells that covers wherever the block can lean.
-pub const corner = xy(30.0, 44.0)
+pub const corner = xy(20.0, 34.0)
 pub const cell_size = 2.5
-pub const columns = 184
-pub const rows = 104
+pub const columns = 192
+pub const rows = 108
 
 // Finding the point under a cell is slow, so it's only done at the ends of each run of cells.
 const run_length = 8
