@@ -65,3 +65,13 @@ test drives {
   0, up             => [0, 0]
   360, xy(1.0, 0.0) => [260, 260]
 }
+
+// A crack that runs from `start` by whole millimeters, along each of `legs` in turn.
+pub fn crack_along(start: Vector, legs: [(Vector, Int)], drops: Size) -> Crack {
+  var path: List<Vector> = [start]
+  for (heading, steps) in legs {
+    for _ in 0..steps { path.push(path[path.size - 1] + heading) }
+  }
+
+  Crack { path, cargo: Cargo.mixed(drops) }
+}
