@@ -3,7 +3,7 @@ import ./bench { Bench }
 import ./block { Block }
 import ./crack { Crack }
 import ./gelatin { Gelatin }
-import ./geometry { right_edge }
+import ./geometry { column_of, right_edge }
 
 // A stretch of the top, in millimeters from the left side. It includes both ends.
 pub data Target { from: Int, to: Int }
@@ -57,9 +57,11 @@ spec fn flecks_missed(target: Target, block: Block) -> Int {
     })
 }
 
-// How many millimeters of a crack lie along a stiff layer.
+// How many millimeters of a stiff layer a crack lies under. A stretch counts once, even if the
+// crack has doubled back along it.
 fn sill_length(crack: Crack, gelatin: Gelatin) -> Int {
-  crack.path[1..].count(point => gelatin.material_at(point) == :seam)
+  in_seam = crack.path.filter(point => gelatin.material_at(point) == :seam)
+  max(Set.of(in_seam.map(point => column_of(point.x))).size - 1, 0)
 }
 
 pub fn Goal.outcome(self, bench: Bench) -> Outcome {
