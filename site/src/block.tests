@@ -1,6 +1,6 @@
-import ./crack { needle_height }
+import ./crack { crack_along, needle_height }
 import ./gelatin { Layer }
-import ./geometry { Vector, xy }
+import ./geometry { Vector, up, xy }
 import ./grip { Paddles, ticks_per_second }
 
 fn tick(edit block: Block, count: Int, paddles: Paddles, thumb: Vector?, pumping_at: F64?) {
@@ -193,4 +193,24 @@ test "a tail closes until the syrup presses on it by 6, and no further" {
   }
 
   expect crack.drive(:tail) >= 6.0 and crack.path == longer.path[1..]
+}
+
+const lid = Layer { left: 0.0, right: 400.0, y: 130.0 }
+
+fn holding(cracks: [Crack]) -> Block {
+  var block = Block(Gelatin { layers: [lid] })
+  for crack in cracks {
+    block.pockets.push(Pocket { crack })
+    block.injected.add(crack.cargo)
+  }
+
+  block
+}
+
+test "a sill whose head has dipped and come back up goes on spreading there" {
+  (leftward, down) = (xy(-1.0, 0.0), xy(0.0, -1.0))
+  legs = [(leftward, 60), (down, 3), (leftward, 1), (up, 2)]
+  var block = holding([crack_along(xy(396.5, 121.9999), legs, 120)])
+  run(edit block, 15)
+  expect only_crack(block).path.any(point => point.x < 280.0)
 }
