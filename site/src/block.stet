@@ -283,6 +283,9 @@ fn advance(edit pocket: Pocket, gelatin: Gelatin) -> Crack? {
     sheet.cargo.syrup == 1 and identical(sheet.point(:tail), pocket.crack.point(:head))
   }
 
+  // Splitting loses no ground, since the rest of the crack can always drain into the sheet.
+  claim if result is some(sheet) { can_drain(pocket.crack, sheet) }
+
   // It gets over a fifth of the way to its next try in each tick, so it's due at least every fifth.
   spec is_due = old pocket.progress + old pocket.pace * tick_seconds >= 1.0
   claim is_due or pocket.progress >= old pocket.progress + 0.21
