@@ -174,9 +174,12 @@ pub fn Crack.pinch(edit self, end: End) -> Stitch? {
   Stitch { point: tip.point, heading: tip.heading }
 }
 
-// Whether the head has just turned abruptly from steep to flat, as it does at a stiff layer.
+// Whether the head has just turned abruptly from steep to flat, as it does at a stiff layer. It
+// has to be above the rest of the crack, or a sheet that split off there would only drain back.
 pub fn Crack.has_elbow(self) -> Bool {
+  middle_of_rest = @path[(@path.size - 1) / 2]
   @path.size > 8
+    and @point(:head).y > middle_of_rest.y
     and (@inward(:head, 0).y - @inward(:head, 1).y).abs() < 0.35
     and @inward(:head, 3).y - @inward(:head, 4).y > 0.75
 }
