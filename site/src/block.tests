@@ -214,3 +214,11 @@ test "a sill whose head has dipped and come back up goes on spreading there" {
   run(edit block, 15)
   expect only_crack(block).path.any(point => point.x < 280.0)
 }
+
+test "a crack drains into a higher one whose end has run into its side" {
+  sill = crack_along(xy(170.0, 60.0), [(xy(1.0, 0.0), 60)], 40)
+  dike = crack_along(xy(200.0, 61.0), [(up, 20)], 20)
+  var block = holding([sill, dike])
+  for _ in 0..2 { block.move_cracks(none) }
+  expect block.pockets.map(pocket => pocket.crack.cargo.syrup) == [38, 22]
+}
