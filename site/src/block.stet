@@ -245,9 +245,12 @@ fn close_behind(edit crack: Crack, edit gelatin: Gelatin) {
   if crack.drive(end) < 6.0 and crack.pinch(end) is some(stitch) { gelatin.scars.add(stitch) }
 }
 
+// It doesn't matter which of two cracks ran into the other.
+spec fn have_met(a: Crack, b: Crack) -> Bool { runs_into(a, b) or runs_into(b, a) }
+
 // Syrup only floats upward, and only into a crack that's still open.
 spec fn can_drain(from: Crack, into: Crack) -> Bool {
-  runs_into(from, into)
+  have_met(from, into)
     and into.path[into.path.size / 2].y > from.path[from.path.size / 2].y
     and into.cargo.syrup > 0
 }
