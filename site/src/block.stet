@@ -272,7 +272,9 @@ pub fn outlet(pockets: [Pocket], at: Int) -> Int? {
   if crack.cargo.is_empty() { return none }
   pockets.find_where(pocket => {
     other = pocket.crack
-    other.middle().y > crack.middle().y and not other.cargo.is_empty() and crack.touches(other)
+    other.middle().y > crack.middle().y
+      and not other.cargo.is_empty()
+      and (crack.touches(other) or other.touches(crack))
   })
 }
 
