@@ -136,3 +136,18 @@ test "a sill is out of reach once all the syrup has erupted, and not while some 
   run(edit bench, 20.0)
   expect outcome(:sill, bench) == :out_of_reach
 }
+
+// Fills one sill and lets it settle, and then another.
+fn two_sills(first_x: NeedleX, first_shots: Int, second_x: NeedleX, second_shots: Int) -> Bench {
+  var bench = start(:sill, first_shots, needle_x: first_x)
+  run(edit bench, 15.0)
+  bench.move_needle(second_x)
+  for _ in 0..second_shots { bench.shoot() }
+  run(edit bench, 45.0)
+  bench
+}
+
+test "a sill that spreads into another makes one sill with it" {
+  bench = two_sills(190, 1, 240, 1)
+  expect bench.block.pockets.map(pocket => pocket.crack.cargo.syrup) == [60]
+}
