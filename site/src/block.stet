@@ -255,6 +255,12 @@ spec fn can_drain(from: Crack, into: Crack) -> Bool {
     and into.cargo.syrup > 0
 }
 
+spec fn lie_level(a: Crack, b: Crack) -> Bool {
+  every own in a.path {
+    every theirs in b.path { (theirs.y - own.y).abs() < 3.0 }
+  }
+}
+
 // When two cracks meet, the syrup floats into the higher one. This finds the one that the crack at
 // `at` is draining into.
 pub fn outlet(pockets: [Pocket], at: Int) -> Int? {
@@ -267,6 +273,11 @@ pub fn outlet(pockets: [Pocket], at: Int) -> Int? {
 
   claim (result is not none)
     == (from.cargo.syrup > 0 and any pocket in pockets { can_drain(from, pocket.crack) })
+
+  // Sills that share a seam can't pass syrup to and fro, since it only goes to the fuller one.
+  claim if result is some(other) and lie_level(from, pockets[other].crack) {
+    from.cargo.syrup <= pockets[other].crack.cargo.syrup
+  }
 
   crack = pockets[at].crack
   if crack.cargo.is_empty() { return none }
