@@ -1,7 +1,7 @@
 // The block and everything in it. Its claims are the rule of counting: all the syrup and glitter
 // that's been injected is either inside the block or erupted.
 import ./cargo { Cargo }
-import ./crack { Crack, End, runs_into }
+import ./crack { Crack, End, gathers_in, lie_level, runs_into }
 import ./fracture { Opening }
 import ./gelatin { Gelatin }
 import ./geometry { block_height, column_of, xy }
@@ -248,20 +248,12 @@ fn close_behind(edit crack: Crack, edit gelatin: Gelatin) {
 // It doesn't matter which of two cracks ran into the other.
 spec fn have_met(a: Crack, b: Crack) -> Bool { runs_into(a, b) or runs_into(b, a) }
 
-// Syrup only floats upward, and only into a crack that's still open.
+// Syrup floats upward, or else gathers in the fuller crack, and only if that's still open.
 spec fn can_drain(from: Crack, into: Crack) -> Bool {
-  have_met(from, into)
-    and into.path[into.path.size / 2].y > from.path[from.path.size / 2].y
-    and into.cargo.syrup > 0
+  have_met(from, into) and gathers_in(from, into) and into.cargo.syrup > 0
 }
 
-spec fn lie_level(a: Crack, b: Crack) -> Bool {
-  every own in a.path {
-    every theirs in b.path { (theirs.y - own.y).abs() < 3.0 }
-  }
-}
-
-// When two cracks meet, the syrup floats into the higher one. This finds the one that the crack at
+// When two cracks meet, one drains into the other. This finds the one that the crack at
 // `at` is draining into.
 pub fn outlet(pockets: [Pocket], at: Int) -> Int? {
   require 0 <= at < pockets.size
@@ -283,7 +275,7 @@ pub fn outlet(pockets: [Pocket], at: Int) -> Int? {
   if crack.cargo.is_empty() { return none }
   pockets.find_where(pocket => {
     other = pocket.crack
-    other.middle().y > crack.middle().y
+    crack.yields_to(other)
       and not other.cargo.is_empty()
       and (crack.touches(other) or other.touches(crack))
   })

@@ -179,7 +179,8 @@ pub fn Crack.pinch(edit self, end: End) -> Stitch? {
 pub fn Crack.has_elbow(self) -> Bool {
   middle_of_rest = @path[(@path.size - 1) / 2]
   @path.size > 8
-    and @point(:head).y > middle_of_rest.y
+    and @point(:head).y >= @point(:tail).y
+    and @point(:head).y - middle_of_rest.y >= level_gap
     and (@inward(:head, 0).y - @inward(:head, 1).y).abs() < 0.35
     and @inward(:head, 3).y - @inward(:head, 4).y > 0.75
 }
@@ -190,6 +191,7 @@ pub fn Crack.split_off_head(edit self) -> Crack {
   require @path.size > 2
   claim identical(@path[..], (old @path)[..old @path.size - 1])
   claim identical(result.path[..], (old @path)[old @path.size - 2..])
+  claim if old @has_elbow() { runs_into(self, result) and gathers_in(self, result) }
   claim result.cargo.syrup == min(old @cargo.syrup, 1)
   claim @cargo.syrup + result.cargo.syrup == old @cargo.syrup
   claim @cargo.glitter + result.cargo.glitter == old @cargo.glitter
@@ -227,3 +229,41 @@ fn Crack.passes_near(self, point: Vector) -> Bool {
   distance(@middle(), point) < @length() / 2.0 + 4.0
     and @path.any(own => distance(own, point) < 2.5)
 }
+
+// Heights that differ by less than this are level. It's the width of the seam that sills share.
+const level_gap = 3.0
+
+spec fn top_of(crack: Crack) -> F64 { max(crack.path[0].y, crack.path[crack.path.size - 1].y) }
+spec fn middle_of(crack: Crack) -> F64 { crack.path[crack.path.size / 2].y }
+
+// Which way syrup goes between two cracks: to the one whose upper end is 3 mm higher, or else whose
+// middle is, or else to the fuller. If they're just as full, any difference in height will do.
+pub spec fn gathers_in(from: Crack, into: Crack) -> Bool {
+  lead = top_of(into) - top_of(from)
+  climb = middle_of(into) - middle_of(from)
+  is_fuller =
+    into.cargo.syrup > from.cargo.syrup or (into.cargo.syrup == from.cargo.syrup and climb > 0.0)
+  lead >= 3.0 or (lead > -3.0 and (climb >= 3.0 or (climb > -3.0 and is_fuller)))
+}
+
+// Whether two cracks lie as level as sills in one seam do.
+pub spec fn lie_level(a: Crack, b: Crack) -> Bool {
+  every own in a.path {
+    every theirs in b.path { (theirs.y - own.y).abs() < 3.0 }
+  }
+}
+
+// Whether this crack would drain into the other, if they met. Syrup floats to the higher one. If
+// they're level it goes to the fuller, so that each drop that passes keeps it going that way.
+pub fn Crack.yields_to(self, other: Crack) -> Bool {
+  claim result == gathers_in(self, other)
+  claim if result and lie_level(self, other) { @cargo.syrup <= other.cargo.syrup }
+
+  lead = other.top() - @top()
+  if lead.abs() >= level_gap { return lead > 0.0 }
+  climb = other.middle().y - @middle().y
+  if climb.abs() >= level_gap or other.cargo.syrup == @cargo.syrup { return climb > 0.0 }
+  other.cargo.syrup > @cargo.syrup
+}
+
+fn Crack.top(self) -> F64 { max(@point(:tail).y, @point(:head).y) }

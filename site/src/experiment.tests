@@ -151,3 +151,18 @@ test "a sill that spreads into another makes one sill with it" {
   bench = two_sills(190, 1, 240, 1)
   expect bench.block.pockets.map(pocket => pocket.crack.cargo.syrup) == [60]
 }
+
+type UnderLayer = Int where 120 <= it <= 310
+type Shots = Int where 1 <= it <= 3
+
+test "any two sills end up apart or as one, and lie still" (
+  first: (UnderLayer, Shots),
+  second: (UnderLayer, Shots),
+) {
+  set_time_limit(120s)
+  var bench = two_sills(first.0, first.1, second.0, second.1)
+  cracks = bench.block.pockets.map(pocket => pocket.crack)
+  expect cracks.all(crack => cracks.count(other => crack.touches(other)) == 1)
+  run(edit bench, 1.0)
+  expect bench.block.pockets.map(pocket => pocket.crack) == cracks
+}

@@ -12,7 +12,7 @@ pub table Activity | title: Str          | detail: Str {
   flattening       | "Running sideways." | "A flat crack gets little lift, and soon slows down."
   spreading        | "Spreading."        | "The stiff layer is too strong, so the syrup runs under it as a sill."
   piercing         | "Breaking through!" | "The stress at the tip beats even the stiff layer."
-  joining          | "Joining."          | "Two cracks have met, and the syrup floats into the higher one."
+  joining          | "Joining."          | "Two cracks have met, and the syrup gathers in one of them."
   erupting         | "Erupting!"         | "The glitter rides out with the syrup, as diamonds do in magma."
   stalled          | "Stalled."          | "The tip is too weak. It needs more syrup, a stretch or a jiggle."
   pinned           | "Pinned."           | "The gelatin right under a thumb is pressed shut."
