@@ -76,6 +76,9 @@ pub fn Bench.tick(edit self) -> List<Spurt> {
   claim @syringe.syrup
     == old @syringe.syrup - (if old @is_pumping() and @ticks % 2 == 0 { 1 } else { 0 })
 
+  // The vents run on every second tick too.
+  claim Block.erupt.calls.size == (if @ticks % 2 == 0 { 1 } else { 0 })
+
   // The block follows the hands once, and then every tip feels it as it is, ringing and all.
   claim identical(@block.gelatin.layers, old @block.gelatin.layers)
   claim identical(@block.gelatin.grip, ticked(old @block.gelatin.grip, old @paddles, old @thumb))

@@ -33,6 +33,12 @@ pub type Block {
   claim @injected.syrup == @pockets.sum(syrup_in) + @vents.values().sum(spill => spill.syrup)
   claim @injected.glitter == @pockets.sum(glitter_in) + @vents.values().sum(spill => spill.glitter)
   claim every pocket in @pockets { keeps_pace(pocket) }
+  // No other method, even one that's added later, lets syrup out of the block or out of a crack.
+  claim every method except [erupt] { identical(@vents, old @vents) }
+  claim every method except [erupt, move_cracks, move_crack] {
+    @pockets.size >= old @pockets.size
+      and every at, before in old @pockets { syrup_in(@pockets[at]) >= syrup_in(before) }
+  }
 
 spec fn keeps_pace(pocket: Pocket) -> Bool {
   13.0 <= pocket.pace <= 46.0 and 0.0 <= pocket.progress < 1.0
@@ -213,10 +219,16 @@ fn Block.move_crack(edit self, at: Int, pumping_at: F64?) {
     identical(@pockets[old @pockets.size].crack.point(:tail), @pockets[at].crack.point(:head))
   }
 
+  // It looks for an outlet among all the other cracks, as they are.
+  claim before outlet(pockets, asked) {
+    asked == at
+      and pockets.size == old @pockets.size
+      and every other, before in old @pockets { other == at or identical(pockets[other], before) }
+  }
+
   // Both of its ends grow by the gelatin as it is, and only draining stops it from advancing.
   claim differs_only_in_scars(@gelatin, old @gelatin)
   claim every Crack.grow(_, _, felt) returned _ { identical(felt, @gelatin) }
-  claim before outlet(_, asked) { asked == at }
   claim if outlet returned none {
     advance.calls.size == 1
   } else {
@@ -304,6 +316,12 @@ fn advance(edit pocket: Pocket, gelatin: Gelatin) -> Crack? {
   claim Crack.grow(end: End.head).calls.size == (if tries { 1 } else { 0 })
   claim Crack.grow(end: End.tail).calls.size == (if tries and is_tail_free { 1 } else { 0 })
   claim before Crack.grow(_, _, felt) { identical(felt, gelatin) }
+
+  // Every step that opens is kept, in the crack or in its sheet.
+  claim pocket.crack.path.size + (if result is none { 0 } else { 1 })
+    == old pocket.crack.path.size
+      + (if Crack.grow(end: End.head) returned some(_) { 1 } else { 0 })
+      + (if Crack.grow(end: End.tail) returned some(_) { 1 } else { 0 })
 
   pocket.still_ticks += 1
   pocket.progress += pocket.pace * tick_seconds

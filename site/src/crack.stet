@@ -143,7 +143,7 @@ pub fn Crack.grow(edit self, end: End, gelatin: Gelatin) -> Opening? {
     }
   }
 
-  // It never doubles back or breaks out through a wall, and growing doesn't change what it holds.
+  // No one step turns back or breaks out through a wall, and growing doesn't change what it holds.
   claim if result is some(taken) {
     is_clear_of_walls(taken.to) and (taken.to - tip.point).dot(tip.heading) >= -1e-9
   }
