@@ -265,8 +265,8 @@ spec fn can_drain(from: Crack, into: Crack) -> Bool {
   have_met(from, into) and gathers_in(from, into) and into.cargo.syrup > 0
 }
 
-// When two cracks meet, one drains into the other. This finds the one that the crack at
-// `at` is draining into.
+// When two cracks meet, one drains into the other. This finds the one that the crack at `at` is
+// draining into.
 pub fn outlet(pockets: [Pocket], at: Int) -> Int? {
   require 0 <= at < pockets.size
 
