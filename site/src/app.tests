@@ -106,6 +106,27 @@ test "the gauge says that the gelatin holds when the stress only just falls shor
   expect tab.is_visible("Stalled.") and tab.is_visible("the gelatin holds")
 }
 
+test "the caption and the gauge say that a thumb has pinned a crack, until it lifts" {
+  set_time_limit(120s)
+  tab = open_lab()
+  tab.click("Diamonds")
+  tab.double_click("Inject")
+  point_at(tab, 140.0, 184.0)
+  tab.pointer_down()
+  wait(12s)
+  for _ in 0..8 {
+    expect tab.is_visible("Pinned.") and tab.is_visible("the gelatin holds")
+    [stress, strength] =
+      tab.texts(css(".reading b")).filter_map(it => it.to_int()) else panic("no reading")
+    expect stress <= strength
+    wait(1s)
+  }
+
+  tab.pointer_up()
+  wait(1s)
+  expect tab.is_visible("Rising.") and tab.is_visible("it grows")
+}
+
 test "polarized light shows a resting block as dim, and a squeezed one in color" {
   tab = open_lab()
   tab.click("See the stress")

@@ -1,7 +1,9 @@
 import ./bench { Bench, NeedleX, run }
+import ./cargo { Cargo }
+import ./experiment { Experiment, Recipe, lay_out }
 import ./gelatin { Layer }
-import ./geometry { xy }
-import ./grip { Paddles }
+import ./geometry { Vector, distance, xy }
+import ./grip { Paddles, ticks_per_second }
 
 // Each thing that's reported over some seconds, without repeats in a row.
 fn story(edit bench: Bench, seconds: Int) -> List<Activity> {
@@ -91,4 +93,60 @@ test "the gauge leaves out a tail that the needle has plugged, even if it's the 
   expect crack.is_plugged()
   expect crack.prospect(:tail, bench.block.gelatin) is some(way) and way.ease() > reading.ease()
   expect (reading.to - crack.point(:head)).length() < 1.01 and reading.stress <= reading.strength
+}
+
+fn shots_under_a_thumb(experiment: Experiment, recipe: Recipe, shots: Int, thumb: Vector) -> Bench {
+  var bench = lay_out(experiment, recipe)
+  for _ in 0..shots { bench.shoot() }
+  bench.thumb = thumb
+  bench
+}
+
+// Expects the same caption at every tick for a while, with the gauge showing an end that holds.
+fn expect_stuck(edit bench: Bench, activity: Activity, seconds: Int) {
+  for _ in 0..seconds * ticks_per_second {
+    report = report_on(bench.block)
+    expect report.activity == activity
+    expect report.opening is some(way) and way.stress <= way.strength
+    _ = bench.tick()
+  }
+}
+
+test "a crack that a thumb holds is pinned, though its tail opens and closes a millimeter" {
+  var bench = shots_under_a_thumb(:diamonds, :plain, 2, xy(80.0, 120.0))
+  run(edit bench, 12.0)
+  expect_stuck(edit bench, :pinned, 48)
+}
+
+test "a pinned crack is soon said to be moving when the thumb lifts, and it all erupts" {
+  var bench = shots_under_a_thumb(:diamonds, :plain, 2, xy(80.0, 120.0))
+  run(edit bench, 20.0)
+  bench.thumb = none
+  run(edit bench, 1.0)
+  report = report_on(bench.block)
+  expect report.activity == :rising and report.opening is some(way) and way.stress > way.strength
+  run(edit bench, 29.0)
+  expect bench.block.erupted() == Cargo { syrup: 60, glitter: 30 }
+}
+
+test "a sill that gets nowhere has pooled, though an end opens and closes" {
+  var bench = shots_under_a_thumb(:free_play, :cake, 3, xy(180.0, 100.0))
+  run(edit bench, 20.0)
+  expect_stuck(edit bench, :pooled, 20)
+  expect bench.block.inside().syrup == 90
+}
+
+test "a stuck crack whose tail opens and closes gives up the report to a smaller one that moves" {
+  var bench = shots_under_a_thumb(:free_play, :shelf, 2, xy(380.0, 160.0))
+  run(edit bench, 18.0)
+  expect_stuck(edit bench, :pinned, 2)
+
+  bench.move_needle(40)
+  bench.shoot()
+  run(edit bench, 5.0)
+  report = report_on(bench.block)
+  expect report.activity == :rising and report.opening?.strength == 100_000
+  expect report.opening == bench.block.pockets[1].last_step
+  run(edit bench, 15.0)
+  expect_stuck(edit bench, :pinned, 2)
 }
