@@ -150,3 +150,72 @@ test "a stuck crack whose tail opens and closes gives up the report to a smaller
   run(edit bench, 15.0)
   expect_stuck(edit bench, :pinned, 2)
 }
+
+// A plain model of being stuck, from the README's words. `recent` has the cracks as they were at
+// each of the last three seconds' ticks.
+fn has_stayed_put(crack: Crack, recent: [List<Crack>]) -> Bool {
+  recent.size > 3 * ticks_per_second and recent[0].any(then => {
+    is_much_the_same(then, crack)
+      and recent.all(cracks => cracks.any(later => is_much_the_same(then, later)))
+  })
+}
+
+fn is_much_the_same(a: Crack, b: Crack) -> Bool {
+  a.cargo == b.cargo and End.all.all(end => distance(a.point(end), b.point(end)) < 2.000001)
+}
+
+// Whether a crack is growing, and has an end that's well away from where any was a second ago.
+fn is_getting_somewhere(pocket: Pocket, recent: [List<Crack>]) -> Bool {
+  earlier = recent[max(recent.size - ticks_per_second, 0)]
+  pocket.still_ticks < 10 and earlier.all(then => {
+    End.all.any(end => distance(then.point(end), pocket.crack.point(end)) > 5.0)
+  })
+}
+
+// Runs the bench, and checks the report against what the cracks have really been doing. It looks on
+// every 14th tick, so that it doesn't keep time with an end that opens and closes.
+fn expect_true_reports(edit bench: Bench, seconds: Int) {
+  var recent = List<List<Crack>>()
+  for _ in 0..seconds * ticks_per_second {
+    _ = bench.tick()
+    recent.push(bench.block.pockets.map(pocket => pocket.crack))
+    if recent.size > 3 * ticks_per_second + 1 { recent.remove(0) }
+    if bench.ticks % 14 != 0 { continue }
+
+    filled = bench.block.pockets.filter(pocket => not pocket.crack.cargo.is_empty())
+    unstuck = filled.filter(pocket => not has_stayed_put(pocket.crack, recent))
+    report = report_on(bench.block)
+    says_stuck = report.activity is :pinned | :pooled | :stalled
+    if unstuck.is_empty() and not filled.is_empty() { expect says_stuck }
+    if filled.any(pocket => is_getting_somewhere(pocket, recent)) { expect not says_stuck }
+    if report.opening is some(way) and way.stress > way.strength {
+      expect not says_stuck and unstuck.any(pocket => pocket.last_step == way)
+    }
+  }
+}
+
+test "wherever a thumb presses along a layer, a stuck sill is never said to be moving" {
+  set_time_limit(120s)
+  thumb = xy(10.0 * F64(each(8..30)), each(100.0, 110.0))
+  var bench = shots_under_a_thumb(:free_play, :cake, 3, thumb)
+  expect_true_reports(edit bench, 20)
+}
+
+data Turn { needle_x: NeedleX, shots: Shots, thumb: (u8, u8)?, paddles: Paddles?, jiggles: Bool }
+type Shots = Int where 0 <= it <= 3
+
+test "however it's handled, the report says that cracks are stuck just when they are" (
+  recipe: Recipe,
+  turns: [Turn; 3],
+) {
+  set_time_limit(120s)
+  var bench = lay_out(:free_play, recipe)
+  for turn in turns {
+    bench.move_needle(turn.needle_x)
+    for _ in 0..turn.shots { bench.shoot() }
+    bench.thumb = turn.thumb.map(((x, y)) => xy(F64(x) * 400.0, F64(y) * 240.0) / 255.0)
+    bench.paddles = turn.paddles else Paddles {}
+    if turn.jiggles { bench.jiggle() }
+    expect_true_reports(edit bench, 12)
+  }
+}
