@@ -1,11 +1,12 @@
 // The block and everything in it. Its claims are the rule of counting: all the syrup and glitter
 // that's been injected is either inside the block or erupted.
 import ./cargo { Cargo }
-import ./crack { Crack, End, gathers_in, lie_level, runs_into }
+import ./crack { Crack, End, Hold, gathers_in, lie_level, runs_into }
 import ./fracture { Opening }
 import ./gelatin { Gelatin }
 import ./geometry { block_height, column_of, xy }
 import ./grip { tick_seconds }
+import ./watch { Watch }
 
 // A crack, and how soon it next tries to grow.
 pub data Pocket {
@@ -15,6 +16,23 @@ pub data Pocket {
   last_step: Opening? = none,
   // How long it's been since that step.
   still_ticks: Int = 0,
+  // The best way that was open to an end, the last time that one tried and the gelatin held.
+  last_hold: Hold? = none,
+  // This starts again whenever the crack gains or loses syrup.
+  watch: Watch = Watch(),
+}
+
+// For three seconds it has gained and lost no syrup, and both its ends have stayed within 2 mm.
+pub fn Pocket.is_stuck(self) -> Bool { @watch.finds_stuck(@crack) }
+
+fn Pocket.fill(edit self, more: Cargo) {
+  @crack.cargo.add(more)
+  @watch = Watch()
+}
+
+fn Pocket.drip(edit self) -> Cargo {
+  @watch = Watch()
+  @crack.cargo.drip()
 }
 
 // Paces are in millimeters a second.
@@ -33,6 +51,12 @@ pub type Block {
   claim @injected.syrup == @pockets.sum(syrup_in) + @vents.values().sum(spill => spill.syrup)
   claim @injected.glitter == @pockets.sum(glitter_in) + @vents.values().sum(spill => spill.glitter)
   claim every pocket in @pockets { keeps_pace(pocket) }
+  // A crack that has just gained or lost syrup isn't stuck.
+  claim every method except [move_cracks] {
+    every at, before in old @pockets {
+      syrup_in(@pockets[at]) == syrup_in(before) or not @pockets[at].is_stuck()
+    }
+  }
   // No other method, even one that's added later, lets syrup out of the block or out of a crack.
   claim every method except [erupt] { identical(@vents, old @vents) }
   claim every method except [erupt, move_cracks, move_crack] {
@@ -49,7 +73,7 @@ spec fn is_unmoved(pocket: Pocket, before: Pocket) -> Bool {
   identical(pocket.crack.path, before.crack.path) and identical(pocket.progress, before.progress)
 }
 
-fn syrup_in(pocket: Pocket) -> Int { pocket.crack.cargo.syrup }
+pub fn syrup_in(pocket: Pocket) -> Int { pocket.crack.cargo.syrup }
 fn glitter_in(pocket: Pocket) -> Int { pocket.crack.cargo.glitter }
 
 pub fn Block.new(gelatin: Gelatin) -> Block {
@@ -95,7 +119,7 @@ pub fn Block.inject(edit self, needle_x: F64, dose: Cargo) {
   }
 
   if @pockets.find_where(pocket => is_on_needle(pocket.crack, needle_x)) is some(at) {
-    @pockets[at].crack.cargo.add(dose)
+    @pockets[at].fill(dose)
   } else {
     var crack = Crack.at_needle(needle_x)
     crack.cargo = dose
@@ -158,10 +182,10 @@ pub fn Block.erupt(edit self) -> List<Spurt> {
 
   var spurts = List<Spurt>()
   for at in 0..@pockets.size {
-    edit crack = @pockets[at].crack
+    crack = @pockets[at].crack
     if crack.cargo.is_empty() or not has_surfaced(crack) { continue }
     vent = column_of(crack.point(crack.upper_end()).x)
-    drop = crack.cargo.drip()
+    drop = @pockets[at].drip()
     @vents.get_or_insert(vent, Cargo {}).add(drop)
     spurts.push(Spurt { vent, drop })
   }
@@ -239,11 +263,12 @@ fn Block.move_crack(edit self, at: Int, pumping_at: F64?) {
   claim before advance(pocket, _) { identical(pocket.progress, old @pockets[at].progress) }
   claim every advance(pocket, _) returned _ { identical(pocket, @pockets[at]) }
 
+  @pockets[at].watch.tick(@pockets[at].crack)
   is_fed = pumping_at is some(x) and is_on_needle(@pockets[at].crack, x)
   if not is_fed { close_behind(edit @pockets[at].crack, edit @gelatin) }
   if outlet(@pockets, at) is some(other) {
-    drop = @pockets[at].crack.cargo.drip()
-    @pockets[other].crack.cargo.add(drop)
+    drop = @pockets[at].drip()
+    @pockets[other].fill(drop)
   } else if advance(edit @pockets[at], @gelatin) is some(sheet) {
     @pockets.push(Pocket { crack: sheet })
   }
@@ -320,8 +345,8 @@ fn advance(edit pocket: Pocket, gelatin: Gelatin) -> Crack? {
   // Every step that opens is kept, in the crack or in its sheet.
   claim pocket.crack.path.size + (if result is none { 0 } else { 1 })
     == old pocket.crack.path.size
-      + (if Crack.grow(end: End.head) returned some(_) { 1 } else { 0 })
-      + (if Crack.grow(end: End.tail) returned some(_) { 1 } else { 0 })
+      + (if Crack.grow(end: End.head) returned :grew(_) { 1 } else { 0 })
+      + (if Crack.grow(end: End.tail) returned :grew(_) { 1 } else { 0 })
 
   pocket.still_ticks += 1
   pocket.progress += pocket.pace * tick_seconds
@@ -330,12 +355,23 @@ fn advance(edit pocket: Pocket, gelatin: Gelatin) -> Crack? {
   pocket.pace = slowest_pace
   if pocket.crack.cargo.is_empty() or has_surfaced(pocket.crack) { return none }
 
-  if not pocket.crack.is_plugged() and pocket.crack.grow(:tail, gelatin) is some(step) {
-    pocket.note(step)
+  if not pocket.crack.is_plugged() { _ = pocket.try_end(:tail, gelatin) }
+  if not pocket.try_end(:head, gelatin) or not pocket.crack.has_elbow() { return none }
+  pocket.watch = Watch()
+  pocket.crack.split_off_head()
+}
+
+// Returns whether the end grew.
+fn Pocket.try_end(edit self, end: End, gelatin: Gelatin) -> Bool {
+  proved require @crack.point(end).y < 240.0
+
+  attempt = @crack.grow(end, gelatin)
+  match attempt {
+    :grew(step) => @note(step)
+    :held(way) => @last_hold = way
   }
 
-  pocket.note(try pocket.crack.grow(:head, gelatin))
-  if pocket.crack.has_elbow() { pocket.crack.split_off_head() } else { none }
+  attempt is :grew(_)
 }
 
 // The more easily a crack has opened, the sooner it tries again.

@@ -185,7 +185,7 @@ test "a tail closes until the syrup presses on it by 6, and no further" {
   var block = Block(Gelatin {})
   pump(edit block, 60)
   var crack = only_crack(block), gelatin = Gelatin {}
-  while crack.grow(:head, gelatin) is not none {}
+  while crack.grow(:head, gelatin) is :grew(_) {}
   var longer = crack
   for _ in 0..100 {
     if crack.drive(:tail) < 6.0 { longer = crack }
@@ -221,4 +221,17 @@ test "a crack drains into a higher one whose end has run into its side" {
   var block = holding([sill, dike])
   for _ in 0..2 { block.move_cracks(none) }
   expect block.pockets.map(pocket => pocket.crack.cargo.syrup) == [38, 22]
+}
+
+test "a drop of syrup starts a stuck crack's three seconds again" {
+  var block = Block(Gelatin {})
+  pump(edit block, 4)
+  run(edit block, 10)
+  head = only_crack(block).point(:head)
+  expect block.pockets[0].is_stuck()
+  block.inject(200.0, Cargo.mixed(1))
+  run(edit block, 2)
+  expect not block.pockets[0].is_stuck()
+  run(edit block, 1)
+  expect block.pockets[0].is_stuck() and (only_crack(block).point(:head) - head).length() <= 2.0
 }

@@ -115,15 +115,21 @@ pub fn Crack.prospect(self, end: End, gelatin: Gelatin) -> Opening? {
   easiest_opening(tip, gelatin.spot_at(tip.point, tip.heading))
 }
 
-// Grows one end by a millimeter if it can, and returns the opening that it took.
-pub fn Crack.grow(edit self, end: End, gelatin: Gelatin) -> Opening? {
+// A way to grow that the gelatin is too strong for.
+pub type Hold = Opening where it.stress <= it.strength
+
+// The opening that an end took, or else the one that came closest, unless walls blocked them all.
+pub type Attempt = grew(Opening) | held(Hold?)
+
+// Grows one end by a millimeter if it can.
+pub fn Crack.grow(edit self, end: End, gelatin: Gelatin) -> Attempt {
   proved require @point(end).y < 240.0
 
   spec tip = old @tip(end)
   spec spot = gelatin.spot_at(tip.point, tip.heading)
 
   // It grows only when the stress beats the gelatin, and then by just that one step.
-  claim if result is some(taken) {
+  claim if result is :grew(taken) {
     taken.stress > taken.strength
       and identical(
         @path,
@@ -134,28 +140,28 @@ pub fn Crack.grow(edit self, end: End, gelatin: Gelatin) -> Opening? {
       }
   }
 
-  claim if result is none { identical(@path, old @path) }
+  claim if result is :held(_) { identical(@path, old @path) }
 
   // If any turn can open then it does grow, and no turn opens more easily than the one it takes.
   claim every turn in -sharpest_turn..sharpest_turn + 1 {
     if opening(tip, spot, turn) is some(other) and other.stress > other.strength {
-      result is some(taken) and taken.stress - taken.strength >= other.stress - other.strength
+      result is :grew(taken) and taken.stress - taken.strength >= other.stress - other.strength
     }
   }
 
   // No one step turns back or breaks out through a wall, and growing doesn't change what it holds.
-  claim if result is some(taken) {
+  claim if result is :grew(taken) {
     is_clear_of_walls(taken.to) and (taken.to - tip.point).dot(tip.heading) >= -1e-9
   }
 
   claim @cargo == old @cargo
 
-  way = try @prospect(end, gelatin)
-  if way.ease() <= 0 { return none }
+  way = @prospect(end, gelatin) else return :held(none)
+  if way.ease() <= 0 { return :held(way) }
   proof openings_are_steps(tip, spot)
   proof a_step_is_short(tip.point, way.to)
   if end == :head { @path.push(way.to) } else { @path.insert(0, way.to) }
-  way
+  :grew(way)
 }
 
 // Closes the last millimeter at one end, and returns the scar that it leaves.

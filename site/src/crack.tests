@@ -7,7 +7,7 @@ fn filled(drops: Size) -> Crack {
 }
 
 fn grow_until_stuck(edit crack: Crack, gelatin: Gelatin) {
-  while crack.grow(:head, gelatin) is not none and not crack.has_elbow() {}
+  while crack.grow(:head, gelatin) is :grew(_) and not crack.has_elbow() {}
 }
 
 test "a crack grows until its syrup is spread too thin, so more syrup goes further" {
@@ -27,7 +27,7 @@ test "pinching the tail of a stuck crack lets its head go on" {
   grow_until_stuck(edit crack, Gelatin {})
   expect crack.drive(:tail) == 0.0
   expect crack.pinch(:tail)?.point == xy(200.0, needle_height)
-  expect crack.grow(:head, Gelatin {}) is not none
+  expect crack.grow(:head, Gelatin {}) is :grew(_)
 }
 
 test "a crack that meets a stiff layer turns an elbow, which splits off and still touches it" {

@@ -16,9 +16,9 @@ pub view Gauge() {
       "At the crack’s tip"
       <span>
         match @opening {
-          none => "nothing to measure"
+          none if not lab.report.activity.is_holdup() => "nothing to measure"
           some(way) if way.ease() > 0 => "it grows"
-          some(_) => "the gelatin holds"
+          else => "the gelatin holds"
         }
       </span>
     </h2>

@@ -1,5 +1,5 @@
 // Says what the fullest crack is doing, and how the stress at its tip compares with the gelatin.
-import ./block { Block, Pocket, has_surfaced, outlet }
+import ./block { Block, Pocket, has_surfaced, outlet, syrup_in }
 import ./crack { Crack, End }
 import ./fracture { Opening }
 import ./gelatin { Gelatin }
@@ -19,32 +19,51 @@ pub table Activity | title: Str          | detail: Str {
   pooled           | "Pooled."           | "More syrup feeds a sill, and a hard stretch can break its roof."
 }
 
-// `opening` is the step that a growing crack last took, or the best one open to a stalled crack.
+pub fn Activity.is_holdup(self) -> Bool { self is :stalled | :pinned | :pooled }
+
+// `opening` is the step that a growing crack last took, or one that a stuck crack can't take.
 pub data Report { activity: Activity, opening: Opening? = none }
 
 // A slow crack pauses between steps, so it only counts as stalled after this many ticks.
 const longest_pause = 24
 
 pub fn report_on(block: Block) -> Report {
+  spec filled = block.pockets.filter(pocket => syrup_in(pocket) > 0)
+  spec says_stuck = result.activity is :stalled | :pinned | :pooled
+
+  // It never says that a stuck crack is moving, by the caption or by the gauge.
+  claim if filled.size > 0
+      and every pocket in filled { pocket.is_stuck() and not has_surfaced(pocket.crack) } {
+    says_stuck
+  }
+
+  claim if result.opening is some(way) and way.stress > way.strength {
+    not says_stuck and any pocket in block.pockets {
+      not pocket.is_stuck() and identical(pocket.last_step, some(way))
+    }
+  }
+
+  // A stuck crack doesn't take the report from one that's growing or draining, however full it is.
+  claim every at, pocket in block.pockets {
+    is_moving = pocket.still_ticks <= 24 or outlet(block.pockets, at) is not none
+    if syrup_in(pocket) > 0 and is_moving and not pocket.is_stuck() { not says_stuck }
+  }
+
   at = fullest(block.pockets)
     else return Report { activity: if block.injected.is_empty() { :waiting } else { :finished } }
 
   pocket = block.pockets[at]
   if has_surfaced(pocket.crack) { return Report { activity: :erupting } }
-  if outlet(block.pockets, at) is some(other) {
+  if draining_into(block.pockets, at) is some(other) {
     fed = block.pockets[other]
     activity = if is_sill(fed.crack, block.gelatin) { Activity.spreading } else { :joining }
-    return Report {
-      activity,
-      opening: if fed.still_ticks <= longest_pause { fed.last_step } else { none },
-    }
+    return Report { activity, opening: if is_growing(fed) { fed.last_step } else { none } }
   }
 
-  if pocket.still_ticks > longest_pause {
-    ways = End.all.filter_map(end => free_prospect(pocket.crack, end, block.gelatin))
+  if not is_growing(pocket) {
     return Report {
       activity: holdup(pocket.crack, block.gelatin),
-      opening: ways.max_by(way => way.ease()),
+      opening: hold_on(pocket, block.gelatin),
     }
   }
 
@@ -53,13 +72,36 @@ pub fn report_on(block: Block) -> Report {
 
 // A crack that's moving is more interesting than a fuller one that's stuck.
 fn fullest(pockets: [Pocket]) -> Int? {
+  claim every other, pocket in pockets {
+    if syrup_in(pocket) > 0 {
+      result is some(at) and liveliness(pockets, at) >= liveliness(pockets, other)
+    }
+  }
+
   filled =
     List.filled_by(pockets.size, at => at).filter(at => not pockets[at].crack.cargo.is_empty())
-  filled.max_by(at => (is_busy(pockets[at]), pockets[at].crack.cargo.syrup))
+  filled.max_by(at => (liveliness(pockets, at), syrup_in(pockets[at])))
 }
 
-fn is_busy(pocket: Pocket) -> Bool {
-  pocket.still_ticks <= longest_pause or has_surfaced(pocket.crack)
+fn liveliness(pockets: [Pocket], at: Int) -> Int {
+  if is_growing(pockets[at]) or has_surfaced(pockets[at].crack) { return 2 }
+  if draining_into(pockets, at) is none { 0 } else { 1 }
+}
+
+// A stuck crack may seem to have an outlet, if an end touches another only until it closes again.
+fn draining_into(pockets: [Pocket], at: Int) -> Int? {
+  if pockets[at].is_stuck() { none } else { outlet(pockets, at) }
+}
+
+fn is_growing(pocket: Pocket) -> Bool {
+  pocket.still_ticks <= longest_pause and not pocket.is_stuck()
+}
+
+// The end that's nearest to growing, of those that hold. Between tries there may be none: a head
+// can look ready, and yet hold at every try because the tail opens first and takes its pressure.
+fn hold_on(pocket: Pocket, gelatin: Gelatin) -> Opening? {
+  ways = End.all.filter_map(end => free_prospect(pocket.crack, end, gelatin))
+  ways.filter(way => way.ease() <= 0).max_by(way => way.ease()) else pocket.last_hold
 }
 
 fn free_prospect(crack: Crack, end: End, gelatin: Gelatin) -> Opening? {

@@ -151,6 +151,20 @@ test "a stuck crack whose tail opens and closes gives up the report to a smaller
   expect_stuck(edit bench, :pinned, 2)
 }
 
+test "a sill whose ends both open and close has pooled, and the gauge never says that it grows" {
+  var bench = shots_under_a_thumb(:free_play, :cake, 2, xy(110.0, 150.0))
+  run(edit bench, 10.0)
+  bench.move_needle(240)
+  for _ in 0..2 { bench.shoot() }
+  run(edit bench, 10.0)
+  bench.thumb = xy(70.0, 100.0)
+  run(edit bench, 15.0)
+  [pocket] = bench.block.pockets else panic("not one crack")
+  ways = End.all.filter_map(end => pocket.crack.prospect(end, bench.block.gelatin))
+  expect ways.count(way => way.stress > way.strength) == 2
+  expect_stuck(edit bench, :pooled, 5)
+}
+
 // A plain model of being stuck, from the README's words. `recent` has the cracks as they were at
 // each of the last three seconds' ticks.
 fn has_stayed_put(crack: Crack, recent: [List<Crack>]) -> Bool {
