@@ -1,5 +1,5 @@
 // The block with the syringe under it and the player's hands on it, moved on a tick at a time.
-import ./block { Block, Spurt }
+import ./block { Block, Pocket, Spurt }
 import ./cargo { Cargo }
 import ./crack { Crack }
 import ./gelatin { Gelatin }
@@ -79,6 +79,13 @@ pub fn Bench.tick(edit self) -> List<Spurt> {
   // The vents run on every second tick too.
   claim Block.erupt.calls.size == (if @ticks % 2 == 0 { 1 } else { 0 })
 
+  // Injecting, moving and erupting each take up the cracks just as they were left, so nothing else
+  // passes syrup between them.
+  claim before Block.inject(block, _, _) { are_as_left(block.pockets, old @block.pockets) }
+  claim before Block.move_cracks(block, _) { are_as_left(block.pockets, old @block.pockets) }
+  claim before Block.erupt(block) { are_as_left(block.pockets, old @block.pockets) }
+  claim are_as_left(@block.pockets, old @block.pockets)
+
   // The block follows the hands once, and then every tip feels it as it is, ringing and all.
   claim identical(@block.gelatin.layers, old @block.gelatin.layers)
   claim identical(@block.gelatin.grip, ticked(old @block.gelatin.grip, old @paddles, old @thumb))
@@ -103,6 +110,19 @@ pub fn Bench.tick(edit self) -> List<Spurt> {
   @block.gelatin.grip.tick(@paddles, @thumb)
   @block.move_cracks(pumping_at)
   if passes_drops { @block.erupt() } else { [] }
+}
+
+// Whether the cracks are as the latest stage of a tick left them.
+spec fn are_as_left(pockets: [Pocket], at_first: [Pocket]) -> Bool {
+  if Block.erupt called {
+    last Block.erupt(left) returned _ and identical(pockets, left.pockets[..])
+  } else if Block.move_cracks called {
+    last Block.move_cracks(left, _) returned _ and identical(pockets, left.pockets[..])
+  } else if Block.inject called {
+    last Block.inject(left, _, _) returned _ and identical(pockets, left.pockets[..])
+  } else {
+    identical(pockets, at_first)
+  }
 }
 
 spec fn ticked(grip: Grip, paddles: Paddles, thumb: Vector?) -> Grip {

@@ -1,3 +1,4 @@
+import ./crack { End, needle_height }
 import ./gelatin { Layer }
 import ./geometry { block_height, distance, xy }
 import ./grip { Push, ticks_per_second }
@@ -73,5 +74,58 @@ test "however it's handled, cracks stay whole and in the block, and syrup only l
       expect stitches.any(stitch => distance(stitch.point, vent) < 4.0)
         or bench.block.pockets.any(pocket => pocket.crack.path.any(it => distance(it, vent) < 2.0))
     }
+  }
+}
+
+test "four shots that stall apart each keep their own syrup and glitter" {
+  var bench = Bench(Gelatin {}, 1200, 150)
+  bench.paddles = Paddles { left: 100, right: 100 }
+  run(edit bench, 1.0)
+  for x in [50, 150, 250, 350] {
+    bench.move_needle(x)
+    bench.shoot()
+    run(edit bench, 3.0)
+  }
+
+  run(edit bench, 17.0)
+  expect bench.block.pockets.map(pocket => pocket.crack.cargo)
+    == List.filled(4, Cargo { syrup: 30, glitter: 15 })
+}
+
+fn has_end_near(crack: Crack, points: [Vector]) -> Bool {
+  End.all.any(end => points.any(point => distance(crack.point(end), point) < 5.0))
+}
+
+// Runs a tick. A crack that's clear of the others, the needle and the top has to keep all that it
+// had, in itself or in a sheet that splits off it.
+fn expect_no_jump(edit bench: Bench) {
+  cracks = bench.block.pockets.map(pocket => pocket.crack)
+  needle = xy(F64(bench.needle_x), needle_height)
+  _ = bench.tick()
+  for crack in cracks {
+    ends = End.all.map(end => crack.point(end))
+    met = cracks.count(other => has_end_near(crack, other.path) or has_end_near(other, crack.path))
+    if met > 1 or has_end_near(crack, [needle]) or ends.any(end => end.y > 238.0) { continue }
+    var kept = Cargo {}
+    for pocket in bench.block.pockets {
+      if ends.any(end => distance(end, pocket.crack.point(:tail)) < 2.5) {
+        kept.add(pocket.crack.cargo)
+      }
+    }
+
+    expect kept == crack.cargo
+  }
+}
+
+test "however many cracks there are, syrup never jumps to or from one that has met no other" (
+  shots: [(NeedleX, Move); 8],
+) {
+  set_time_limit(120s)
+  var bench = Bench(Gelatin { layers: [Layer { left: 60.0, right: 250.0, y: 110.0 }] }, 600, 200)
+  for (needle_x, move) in shots {
+    bench.move_needle(needle_x)
+    make(edit bench, move)
+    bench.shoot()
+    for _ in 0..90 { expect_no_jump(edit bench) }
   }
 }

@@ -57,11 +57,15 @@ pub type Block {
       syrup_in(@pockets[at]) == syrup_in(before) or not @pockets[at].is_stuck()
     }
   }
-  // No other method, even one that's added later, lets syrup out of the block or out of a crack.
+  // No other method, even one that's added later, takes anything out of the block or a crack.
   claim every method except [erupt] { identical(@vents, old @vents) }
   claim every method except [erupt, move_cracks, move_crack] {
     @pockets.size >= old @pockets.size
-      and every at, before in old @pockets { syrup_in(@pockets[at]) >= syrup_in(before) }
+      and every at, before in old @pockets {
+        is_unmoved(@pockets[at], before)
+          and syrup_in(@pockets[at]) >= syrup_in(before)
+          and glitter_in(@pockets[at]) >= glitter_in(before)
+      }
   }
 
 spec fn keeps_pace(pocket: Pocket) -> Bool {
@@ -166,6 +170,7 @@ pub fn Block.erupt(edit self) -> List<Spurt> {
         @pockets[at].crack.cargo == before.crack.cargo
       } else {
         syrup_in(@pockets[at]) == max(syrup_in(before) - 1, 0)
+          and glitter_in(@pockets[at]) <= glitter_in(before)
       }
   }
 
@@ -209,12 +214,39 @@ pub fn Block.move_cracks(edit self, pumping_at: F64?) {
   claim Block.move_crack.calls.size == old @pockets.size
   claim before Block.move_crack(_, at, _) { at == Block.move_crack.calls.size }
 
+  // Nothing happens to a crack before, between or after the moves, unless it's empty and is
+  // dropped.
+  claim before Block.move_crack(block, _, _) { are_as_moved(block.pockets, old @pockets) }
+  claim if Block.move_crack never called {
+    @pockets.is_empty()
+  } else {
+    last Block.move_crack(moved, _, _) returned _
+      and identical(@pockets, moved.pockets.filter(is_open))
+  }
+
   // Every tip feels the same layers and the same hands. Only the scars change along the way.
   claim differs_only_in_scars(@gelatin, old @gelatin)
   claim before Crack.grow(_, _, felt) { differs_only_in_scars(felt, old @gelatin) }
 
-  for at in 0..@pockets.size { @move_crack(at, pumping_at) }
-  @pockets.retain(pocket => not pocket.crack.cargo.is_empty() or pocket.crack.path.size > 2)
+  for at in 0..@pockets.size {
+    invariant are_as_moved(@pockets, old @pockets)
+
+    @move_crack(at, pumping_at)
+  }
+
+  @pockets.retain(is_open)
+}
+
+fn is_open(pocket: Pocket) -> Bool { syrup_in(pocket) > 0 or pocket.crack.path.size > 2 }
+
+// Whether the cracks are as the latest move left them, or as they were at first if there's been
+// none.
+spec fn are_as_moved(pockets: [Pocket], at_first: [Pocket]) -> Bool {
+  if Block.move_crack never called {
+    identical(pockets, at_first)
+  } else {
+    last Block.move_crack(moved, _, _) returned _ and identical(pockets, moved.pockets[..])
+  }
 }
 
 spec fn differs_only_in_scars(a: Gelatin, b: Gelatin) -> Bool {
