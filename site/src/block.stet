@@ -78,7 +78,7 @@ spec fn is_unmoved(pocket: Pocket, before: Pocket) -> Bool {
 }
 
 pub fn syrup_in(pocket: Pocket) -> Int { pocket.crack.cargo.syrup }
-fn glitter_in(pocket: Pocket) -> Int { pocket.crack.cargo.glitter }
+pub fn glitter_in(pocket: Pocket) -> Int { pocket.crack.cargo.glitter }
 
 pub fn Block.new(gelatin: Gelatin) -> Block {
   claim result.injected == Cargo {} and result.pockets.is_empty()

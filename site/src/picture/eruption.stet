@@ -2,7 +2,7 @@
 import browser
 import ../cargo { Cargo }
 import ../geometry { Vector, block_height, block_width, column_of, right_edge, xy }
-import ../spray { Spray }
+import ../spray { Speck, Spray }
 import ./drawing { Pen, add_circle, add_segment, fill, linear, scatter, stroke, trace_line }
 import ./shape { Shape, origin }
 import ./syrup { draw_fleck }
@@ -27,6 +27,9 @@ fn above_top(shape: Shape, x: F64, height: F64) -> Vector {
 }
 
 pub fn draw_eruption(pen: Pen, shape: Shape, vents: Map<Int, Cargo>, spray: Spray, seconds: F64) {
+  claim draw_fleck.calls.size == spray.flecks.size
+  claim before draw_fleck(_, _, fleck, _) { fleck == draw_fleck.calls.size }
+
   piled = depths(vents)
   for vent, spill in vents { draw_dribbles(pen, shape, vent, spill.syrup) }
 
@@ -40,11 +43,13 @@ pub fn draw_eruption(pen: Pen, shape: Shape, vents: Map<Int, Cargo>, spray: Spra
 
   stroke(pen, "#f5304a", 2.4)
   draw_mounds(pen, shape, piled)
-  for i, fleck in spray.flecks {
-    depth = piled[column_of(fleck.point.x)]
-    rest = scatter(i, 10) * max(depth, 8.0)
-    draw_fleck(pen, above_top(shape, fleck.point.x, rest + fleck.point.y), i, seconds)
-  }
+  for i, fleck in spray.flecks { draw_fleck(pen, fleck_place(shape, piled, fleck, i), i, seconds) }
+}
+
+// Each fleck lands at its own depth in the mound.
+fn fleck_place(shape: Shape, piled: [F64], fleck: Speck, index: Int) -> Vector {
+  rest = scatter(index, 10) * max(piled[column_of(fleck.point.x)], 8.0)
+  above_top(shape, fleck.point.x, rest + fleck.point.y)
 }
 
 fn draw_mounds(pen: Pen, shape: Shape, piled: [F64]) {

@@ -1,6 +1,7 @@
 // Draws the whole bench, from back to front.
 import browser
 import ../bench { Bench }
+import ../block { glitter_in }
 import ../experiment { Experiment, allows, goal_of }
 import ../parts { Side }
 import ../spray { Spray }
@@ -19,6 +20,13 @@ import ./tools
 pub data Look { shape: Shape, experiment: Experiment, is_solved: Bool, film: OffscreenCanvas? }
 
 pub fn draw(pen: Pen, bench: Bench, spray: Spray, look: Look) {
+  // Every crack gets its flecks and so does the top, in either view, and no others are drawn.
+  claim syrup.draw_fleck.calls.size == bench.block.pockets.sum(glitter_in) + spray.flecks.size
+  claim syrup.draw_crack.calls.size == bench.block.pockets.size
+  claim before syrup.draw_crack(_, _, crack, _) {
+    identical(crack, bench.block.pockets[syrup.draw_crack.calls.size].crack)
+  }
+
   scale = F64(pen.canvas.width) / picture_width
   pen.set_transform(scale, 0, 0, scale, 0, 0)
   pen.line_cap = :round
@@ -45,6 +53,8 @@ pub fn draw(pen: Pen, bench: Bench, spray: Spray, look: Look) {
 
 // The front face, and all that can be seen through it.
 fn draw_front(pen: Pen, bench: Bench, look: Look) {
+  claim syrup.draw_fleck.calls.size == bench.block.pockets.sum(glitter_in)
+
   shape = look.shape
   gelatin = bench.block.gelatin
   pen.save()
@@ -62,6 +72,11 @@ fn draw_front(pen: Pen, bench: Bench, look: Look) {
   for layer in gelatin.layers { jelly.draw_layer(pen, shape, layer) }
   scar_color = if look.film is none { "rgb(190 70 40 / 0.45)" } else { "rgb(255 130 130 / 0.7)" }
   jelly.draw_scars(pen, shape, gelatin.scars, scar_color)
-  for pocket in bench.block.pockets { syrup.draw_crack(pen, shape, pocket.crack, bench.seconds()) }
+  for at, pocket in bench.block.pockets {
+    invariant syrup.draw_fleck.calls.size == bench.block.pockets[..at].sum(glitter_in)
+
+    syrup.draw_crack(pen, shape, pocket.crack, bench.seconds())
+  }
+
   pen.restore()
 }

@@ -35,6 +35,9 @@ fn outline(crack: Crack, shape: Shape, share: F64) -> List<Vector> {
 }
 
 pub fn draw_crack(pen: Pen, shape: Shape, crack: Crack, seconds: F64) {
+  claim draw_fleck.calls.size == crack.cargo.glitter
+  claim before draw_fleck(_, _, fleck, _) { fleck == draw_fleck.calls.size }
+
   trace_line(pen, outline(crack, shape, 1.0))
   pen.close_path()
   if not crack.cargo.is_empty() {
@@ -44,15 +47,17 @@ pub fn draw_crack(pen: Pen, shape: Shape, crack: Crack, seconds: F64) {
   fill(pen, "#a8071f")
   trace_line(pen, outline(crack, shape, 0.62))
   fill(pen, "#e5192f")
-
-  // The syrup rolls over as it goes, up one wall and down the other.
   for fleck in 0..crack.cargo.glitter {
-    angle = tau * scatter(fleck, 4) + seconds * (0.4 + 0.6 * scatter(fleck, 5))
-    swing = angle.cos() * (0.4 + 0.55 * scatter(fleck, 6))
-    along = swing + 0.35 * tilt(crack) * (1.0 - swing * swing)
-    point = point_in(crack, along, 0.75 * angle.sin() * scatter(fleck, 7).sqrt())
-    draw_fleck(pen, shape.place(point), fleck, seconds)
+    draw_fleck(pen, shape.place(fleck_point(crack, fleck, seconds)), fleck, seconds)
   }
+}
+
+// The syrup rolls over as it goes, up one wall and down the other.
+pub fn fleck_point(crack: Crack, fleck: Int, seconds: F64) -> Vector {
+  angle = tau * scatter(fleck, 4) + seconds * (0.4 + 0.6 * scatter(fleck, 5))
+  swing = angle.cos() * (0.4 + 0.55 * scatter(fleck, 6))
+  along = swing + 0.35 * tilt(crack) * (1.0 - swing * swing)
+  point_in(crack, along, 0.75 * angle.sin() * scatter(fleck, 7).sqrt())
 }
 
 const glitter_colors: List<Text> = ["#fff7d1", "#ffd84d", "#ffffff", "#aef1ff"]
