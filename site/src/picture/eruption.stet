@@ -43,7 +43,9 @@ pub fn draw_eruption(pen: Pen, shape: Shape, vents: Map<Int, Cargo>, spray: Spra
 
   stroke(pen, "#f5304a", 2.4)
   draw_mounds(pen, shape, piled)
-  for i, fleck in spray.flecks { draw_fleck(pen, fleck_place(shape, piled, fleck, i), i, seconds) }
+  for i, fleck in spray.flecks {
+    draw_fleck(pen, fleck_place(shape, piled, fleck, i), i, seconds)
+  }
 }
 
 // Each fleck lands at its own depth in the mound.

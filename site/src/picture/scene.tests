@@ -86,3 +86,28 @@ test "a shot's 15 flecks are in its crack until it erupts, and then they're on t
   expect flecks_at(tab, in_crack) == 0 and flecks_at(tab, twin.on_top()) == 15
   expect ledger(tab, "glitter") == ["15", "0", "15"]
 }
+
+test "in either view, there's each fleck of several cracks, of the fountain and of the mound" {
+  set_time_limit(120s)
+  var (tab, twin) = open_squeezed()
+  tab.click("Relax")
+  twin.bench.paddles = Paddles {}
+  for (needle_x, shots) in [(100, 3), (200, 1), (300, 1)] {
+    tab.type("Needle", "{needle_x}")
+    twin.bench.move_needle(needle_x)
+    for _ in 0..shots {
+      tab.click("Inject")
+      twin.bench.shoot()
+    }
+
+    twin.pass(shots)
+  }
+
+  if each(false, true) { tab.click("See the stress") }
+  twin.pass_and_sharpen(tab, 4)
+  expect twin.bench.block.pockets.size == 3
+  expect twin.spray.flecks.any(it => it.has_landed())
+    and twin.spray.flecks.any(it => not it.has_landed())
+  [_, inside, erupted] = ledger(tab, "glitter").filter_map(it => it.to_int()) else panic("no sum")
+  expect flecks_at(tab, twin.inside()) == inside and flecks_at(tab, twin.on_top()) == erupted
+}
