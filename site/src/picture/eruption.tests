@@ -29,3 +29,16 @@ fn expect_flecks_in_picture(vent: Int, drops: Size, paddles: Paddles, jiggles: [
 test "the fountain over a deep mound on a squeezed block keeps its flecks in the picture" {
   expect_flecks_in_picture(200, 240, Paddles { left: 100, right: 100 }, [])
 }
+
+type Vent = Int where 3 <= it <= 397
+type Spilled = Int where 0 <= it <= 1200
+
+test "any fountain keeps its flecks in the picture, however the block is handled" (
+  vent: Vent,
+  drops: Spilled,
+  paddles: Paddles,
+  jiggles: List<u8>,
+) {
+  set_time_limit(120s)
+  expect_flecks_in_picture(vent, drops, paddles, jiggles)
+}

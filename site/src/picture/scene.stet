@@ -27,6 +27,12 @@ pub fn draw(pen: Pen, bench: Bench, spray: Spray, look: Look) {
     identical(crack, bench.block.pockets[syrup.draw_crack.calls.size].crack)
   }
 
+  // No syrup is painted over a fleck, and the block's outline cuts none off.
+  claim before syrup.draw_crack { syrup.draw_fleck never called }
+  claim before eruption.draw_dribbles { syrup.draw_fleck never called }
+  claim before eruption.draw_mounds { syrup.draw_fleck never called }
+  claim before syrup.draw_fleck { draw_front returned _ }
+
   scale = F64(pen.canvas.width) / picture_width
   pen.set_transform(scale, 0, 0, scale, 0, 0)
   pen.line_cap = :round
