@@ -48,10 +48,12 @@ pub fn draw_eruption(pen: Pen, shape: Shape, vents: Map<Int, Cargo>, spray: Spra
   }
 }
 
-// Each fleck lands at its own depth in the mound.
+// Each fleck lands at its own depth in the mound. One that's thrown too high stops at the picture's
+// top edge.
 fn fleck_place(shape: Shape, piled: [F64], fleck: Speck, index: Int) -> Vector {
   rest = scatter(index, 10) * max(piled[column_of(fleck.point.x)], 8.0)
-  above_top(shape, fleck.point.x, rest + fleck.point.y)
+  place = above_top(shape, fleck.point.x, rest + fleck.point.y)
+  xy(place.x, max(place.y, 1.0))
 }
 
 fn draw_mounds(pen: Pen, shape: Shape, piled: [F64]) {

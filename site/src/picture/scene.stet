@@ -22,9 +22,9 @@ pub data Look { shape: Shape, experiment: Experiment, is_solved: Bool, film: Off
 pub fn draw(pen: Pen, bench: Bench, spray: Spray, look: Look) {
   // Every crack gets its flecks and so does the top, in either view, and no others are drawn.
   claim syrup.draw_fleck.calls.size == bench.block.pockets.sum(glitter_in) + spray.flecks.size
-  claim syrup.draw_crack.calls.size == bench.block.pockets.size
-  claim before syrup.draw_crack(_, _, crack, _) {
-    identical(crack, bench.block.pockets[syrup.draw_crack.calls.size].crack)
+  claim syrup.draw_glitter.calls.size == bench.block.pockets.size
+  claim before syrup.draw_glitter(_, _, crack, _) {
+    identical(crack, bench.block.pockets[syrup.draw_glitter.calls.size].crack)
   }
 
   // No syrup is painted over a fleck, and the block's outline cuts none off.
@@ -54,13 +54,23 @@ pub fn draw(pen: Pen, bench: Bench, spray: Spray, look: Look) {
 
   tools.draw_needle(pen, bench, allows(look.experiment, :needle))
   tools.draw_syringe(pen, bench)
+  draw_glitter_inside(pen, bench, look.shape)
   tools.draw_thumb(pen, look.shape)
 }
 
-// The front face, and all that can be seen through it.
-fn draw_front(pen: Pen, bench: Bench, look: Look) {
+// This comes after all but the thumb, which can be seen through.
+fn draw_glitter_inside(pen: Pen, bench: Bench, shape: Shape) {
   claim syrup.draw_fleck.calls.size == bench.block.pockets.sum(glitter_in)
 
+  for at, pocket in bench.block.pockets {
+    invariant syrup.draw_fleck.calls.size == bench.block.pockets[..at].sum(glitter_in)
+
+    syrup.draw_glitter(pen, shape, pocket.crack, bench.seconds())
+  }
+}
+
+// The front face, and all that can be seen through it but the glitter.
+fn draw_front(pen: Pen, bench: Bench, look: Look) {
   shape = look.shape
   gelatin = bench.block.gelatin
   pen.save()
@@ -78,11 +88,6 @@ fn draw_front(pen: Pen, bench: Bench, look: Look) {
   for layer in gelatin.layers { jelly.draw_layer(pen, shape, layer) }
   scar_color = if look.film is none { "rgb(190 70 40 / 0.45)" } else { "rgb(255 130 130 / 0.7)" }
   jelly.draw_scars(pen, shape, gelatin.scars, scar_color)
-  for at, pocket in bench.block.pockets {
-    invariant syrup.draw_fleck.calls.size == bench.block.pockets[..at].sum(glitter_in)
-
-    syrup.draw_crack(pen, shape, pocket.crack, bench.seconds())
-  }
-
+  for pocket in bench.block.pockets { syrup.draw_crack(pen, shape, pocket.crack) }
   pen.restore()
 }

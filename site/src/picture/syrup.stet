@@ -34,10 +34,7 @@ fn outline(crack: Crack, shape: Shape, share: F64) -> List<Vector> {
   })
 }
 
-pub fn draw_crack(pen: Pen, shape: Shape, crack: Crack, seconds: F64) {
-  claim draw_fleck.calls.size == crack.cargo.glitter
-  claim before draw_fleck(_, _, fleck, _) { fleck == draw_fleck.calls.size }
-
+pub fn draw_crack(pen: Pen, shape: Shape, crack: Crack) {
   trace_line(pen, outline(crack, shape, 1.0))
   pen.close_path()
   if not crack.cargo.is_empty() {
@@ -47,6 +44,12 @@ pub fn draw_crack(pen: Pen, shape: Shape, crack: Crack, seconds: F64) {
   fill(pen, "#a8071f")
   trace_line(pen, outline(crack, shape, 0.62))
   fill(pen, "#e5192f")
+}
+
+pub fn draw_glitter(pen: Pen, shape: Shape, crack: Crack, seconds: F64) {
+  claim draw_fleck.calls.size == crack.cargo.glitter
+  claim before draw_fleck(_, _, fleck, _) { fleck == draw_fleck.calls.size }
+
   for fleck in 0..crack.cargo.glitter {
     draw_fleck(pen, shape.place(fleck_point(crack, fleck, seconds)), fleck, seconds)
   }
