@@ -60,12 +60,11 @@ pub type Block {
   // No other method, even one that's added later, takes anything out of the block or a crack.
   claim every method except [erupt] { identical(@vents, old @vents) }
   claim every method except [erupt, move_cracks, move_crack] {
-    @pockets.size >= old @pockets.size
-      and every at, before in old @pockets {
-        is_unmoved(@pockets[at], before)
-          and syrup_in(@pockets[at]) >= syrup_in(before)
-          and glitter_in(@pockets[at]) >= glitter_in(before)
-      }
+    @pockets.size >= old @pockets.size and every at, before in old @pockets {
+      is_unmoved(@pockets[at], before)
+        and syrup_in(@pockets[at]) >= syrup_in(before)
+        and glitter_in(@pockets[at]) >= glitter_in(before)
+    }
   }
 
 spec fn keeps_pace(pocket: Pocket) -> Bool {
