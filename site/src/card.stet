@@ -45,7 +45,7 @@ pub view Card() {
           <strong>"Solved. "</strong>
           {wording.moral(lab.experiment)}
         }
-        :out_of_reach => "There isn’t enough left to reach the goal. Try again with a fresh block, and smaller shots."
+        :out_of_reach => if goal_of(lab.experiment) is some(goal) { {wording.describe_loss(goal)} }
       }
     </p>
     if goal_of(lab.experiment) is some(goal) { <Progress goal={goal}/> } else { <Recipes/> }

@@ -1,5 +1,6 @@
 // The rule of growth, as it stands at one crack's tip.
 import ./lab
+import ./wording
 
 // The stress that fills a bar, in thousandths.
 const full_scale = 250_000
@@ -41,6 +42,7 @@ view Reading(name: Str, amount: Int?) {
 
 pub view Caption() {
   live activity = lab.report.activity
+  live detail = wording.describe_activity(@activity, lab.bench.syringe.is_empty())
 
-  <p class="caption" role="status"><strong>{@activity.title}</strong>" {@activity.detail}"</p>
+  <p class="caption" role="status"><strong>{@activity.title}</strong>" {@detail}"</p>
 }

@@ -1,5 +1,7 @@
 import test_tabs { BrowserTab, css, wait }
-import ./page { color_at, ledger, open_lab, point_at, settings, shows_syrup }
+import ./page {
+  brief, caption, color_at, give_shots, ledger, open_lab, point_at, settings, shows_syrup,
+}
 
 with test_tabs
 
@@ -105,4 +107,29 @@ test "a sill keeps its record after it has drained away" {
 
   // It spread 4 cm to the layer's end, as far the other way, and 1.5 cm round the end.
   expect goal_text(tab) == ["Longest sill: 9 cm (goal 20)"]
+}
+
+test "a lost sill says that the syrup escaped" {
+  set_time_limit(120s)
+  tab = open_lab()
+  tab.click("Sill")
+  tab.type("Needle", "165")
+  give_shots(tab, 8)
+  wait(50s)
+  expect brief(tab)
+    == "The syrup escaped before the sill was long enough. Try again with a fresh block."
+}
+
+test "a lost spill says that the glitter missed, and an empty syringe promises no next crack" {
+  set_time_limit(120s)
+  tab = open_lab()
+  tab.click("Steer")
+  give_shots(tab, 2)
+  wait(15s)
+  expect caption(tab) == "All out. The cracks have closed, but the next one may follow a scar."
+  give_shots(tab, 3)
+  wait(15s)
+  expect caption(tab) == "All out. The cracks have closed, and the syringe is empty."
+  expect brief(tab)
+    == "Too much glitter missed the flags, so there isn’t enough left. Try again with a fresh block."
 }

@@ -36,4 +36,13 @@ pub fn shows_thumb(tab: BrowserTab, x: F64, y: F64) -> Bool { color_at(tab, x + 
 // The drops or flecks that have been injected, are inside and have erupted.
 pub fn ledger(tab: BrowserTab, name: Str) -> List<Text> { tab.texts(css(".account.{name} b")) }
 
+pub fn give_shots(tab: BrowserTab, shots: Int) {
+  for _ in 0..shots { tab.click("Inject") }
+}
+
+// What the card says about the experiment on the bench.
+pub fn brief(tab: BrowserTab) -> Text { tab.texts(css(".brief > p")).join("") }
+
+pub fn caption(tab: BrowserTab) -> Text { tab.texts(css(".caption")).join("") }
+
 pub fn settings(tab: BrowserTab) -> List<Text> { tab.texts(css(".setting")) }

@@ -1,6 +1,7 @@
-// What the page says about each experiment.
+// What the page says about each experiment, and how it's going.
 import ./experiment { Experiment }
 import ./goal { Goal }
+import ./report { Activity }
 
 pub table brief(experiment: Experiment) -> Str {
   :free_play => "Inject syrup, then drag a paddle or press on the block. Cracks curve toward whatever presses. For a challenge, pick a tab above."
@@ -25,10 +26,24 @@ pub table moral(experiment: Experiment) -> Str {
   :diamonds  => "Kimberlite magma carries diamonds up from 150 km down, too fast for them to turn to graphite."
 }
 
+pub table describe_loss(goal: Goal) -> Str {
+  :spill(_, _) => "Too much glitter missed the flags, so there isn’t enough left. Try again with a fresh block."
+  :sill(_) => "The syrup escaped before the sill was long enough. Try again with a fresh block."
+}
+
 pub fn describe_progress(goal: Goal, progress: Int) -> Text {
   match goal {
     :spill(flecks, _) if goal.flags() is none => "Flecks erupted: {progress} (goal {flecks})"
     :spill(flecks, _) => "Flecks between flags: {progress} (goal {flecks})"
     :sill(centimeters) => "Longest sill: {progress} cm (goal {centimeters})"
+  }
+}
+
+// There can only be a next crack while there's syrup for one.
+pub fn describe_activity(activity: Activity, is_syringe_empty: Bool) -> Text {
+  if activity == :finished and is_syringe_empty {
+    "The cracks have closed, and the syringe is empty."
+  } else {
+    activity.detail
   }
 }
