@@ -13,18 +13,27 @@ pub type Spray {
   pub readonly drops: List<Speck> = [],
   // A fleck stays in the list once it has landed, so there's one for each that has erupted.
   pub readonly flecks: List<Speck> = [],
+  drops_by_vent: Map<Int, Int> = Map(),
   rng: Rng = random.new(1),
 }
 
 pub fn Spray.new() -> Spray { Spray {} }
 
+// How far a mound of so many drops spreads to each side of its vent.
+pub fn mound_reach(drops: Int) -> F64 { 10.0 + 4.2 * F64(drops).sqrt() }
+
+// Glitter is thrown wider as the mound grows, so that it lands all across it.
 pub fn Spray.add(edit self, spurt: Spurt) {
-  for _ in 0..spurt.drop.syrup { @drops.push(launch(edit @rng, spurt.vent, 24.0)) }
-  for _ in 0..spurt.drop.glitter { @flecks.push(launch(edit @rng, spurt.vent, 52.0)) }
+  edit spilled = @drops_by_vent.get_or_insert(spurt.vent, 0)
+  spilled += spurt.drop.syrup
+  spread = 1.8 * mound_reach(spilled)
+  for _ in 0..spurt.drop.syrup { @drops.push(launch(edit @rng, spurt.vent, 34.0)) }
+  for _ in 0..spurt.drop.glitter { @flecks.push(launch(edit @rng, spurt.vent, spread)) }
 }
 
+// Most specks go nearly straight up, and fewer the wider they go.
 fn launch(edit rng: Rng, vent: Int, spread: F64) -> Speck {
-  velocity = xy(spread * (2.0 * rng.float() - 1.0), 90.0 + 75.0 * rng.float())
+  velocity = xy(spread * (rng.float() - rng.float()), 90.0 + 75.0 * rng.float())
   Speck { point: xy(F64(vent), 0.1), velocity }
 }
 
@@ -42,6 +51,9 @@ fn Speck.fly(edit self, gravity: F64, drag: F64) {
   @velocity -= (xy(0.0, gravity) + @velocity * drag) * tick_seconds
   moved = @point + @velocity * tick_seconds
   @point = xy(moved.x.clamp(3.0, block_width - 3.0), max(moved.y, 0.0))
+
+  // It turns back at a side, or specks would line up there.
+  if @point.x != moved.x { @velocity.x = -@velocity.x }
 }
 
 test "every fleck lands on the block, and the drops are gone" {

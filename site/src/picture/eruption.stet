@@ -2,10 +2,12 @@
 import browser
 import ../cargo { Cargo }
 import ../geometry { Vector, block_height, block_width, column_of, right_edge, xy }
-import ../spray { Speck, Spray }
+import ../spray { Speck, Spray, mound_reach }
 import ./drawing { Pen, add_circle, add_segment, fill, linear, scatter, stroke, trace_line }
 import ./shape { Shape, origin }
 import ./syrup { draw_fleck }
+
+const deepest = 27.0
 
 // The depth of the syrup at each millimeter along the top. A mound spreads as it grows, and levels
 // off so that it never leaves the picture.
@@ -13,13 +15,20 @@ fn depths(vents: Map<Int, Cargo>) -> List<F64> {
   var piled = List.filled(right_edge + 1, 0.0)
   for vent, spill in vents {
     size = F64(spill.syrup).sqrt()
+    reach = mound_reach(spill.syrup)
     for x, edit depth in piled {
-      reach = F64(x - vent) / (5.0 + 2.1 * size)
-      if reach.abs() < 2.0 { depth += 2.3 * size * (1.0 - reach.abs() / 2.0).powi(2) }
+      out = F64(x - vent).abs() / reach
+      if out < 1.0 { depth += 2.3 * size * (1.0 - out).powi(2) }
     }
   }
 
-  piled.map(depth => 27.0 * (depth / 27.0).tanh())
+  List.filled_by(piled.size, x => deepest * (piled[x] / deepest).tanh() * rounding_at(x))
+}
+
+// Near a side, the deepest mound curves down to nothing in a quarter of a circle.
+fn rounding_at(x: Int) -> F64 {
+  past_the_bend = max(1.0 - F64(min(x, right_edge - x)) / deepest, 0.0)
+  (1.0 - past_the_bend * past_the_bend).sqrt()
 }
 
 fn above_top(shape: Shape, x: F64, height: F64) -> Vector {

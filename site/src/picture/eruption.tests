@@ -42,3 +42,24 @@ test "any fountain keeps its flecks in the picture, however the block is handled
   set_time_limit(120s)
   expect_flecks_in_picture(vent, drops, paddles, jiggles)
 }
+
+test "a full syringe by a side leaves a mound that rounds off, and glitter that thins out across it" {
+  vent = each(20, 380)
+  var vents = Map<Int, Cargo>(), spray = Spray(), syringe = Cargo.mixed(1200)
+  vents[vent] = copy syringe
+  for tick in 0..2700 {
+    if tick % 2 == 0 { spray.add(Spurt { vent, drop: syringe.drip() }) }
+    spray.tick()
+  }
+
+  // Both of these are measured in from that side.
+  piled = if vent == 20 { depths(vents) } else { depths(vents).reversed() }
+  places = spray.flecks.map(it => if vent == 20 { it.point.x } else { block_width - it.point.x })
+  expect piled[0] == 0.0 and piled[25] > 25.0
+  expect every x in 1..25 { piled[x] - piled[x - 1] > piled[x + 1] - piled[x] > 0.0 }
+
+  bands = List.filled_by(5, band => places.count(x => (x / 25.0).floor() == F64(band)))
+  expect every band in 1..5 { bands[band - 1] > bands[band] > bands[band - 1] / 8 }
+  expect places.size == 600 and places.all(x => piled[column_of(x)] > 0.0)
+  expect places.count(x => x < 4.0) < 20
+}
