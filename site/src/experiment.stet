@@ -1,7 +1,7 @@
 // The experiments, and how the bench is laid out for each.
 import ./bench { Bench, NeedleX }
 import ./gelatin { Gelatin, Layer }
-import ./geometry { Vector, block_height, direction, xy }
+import ./geometry { Vector, block_height, direction, right_edge, xy }
 import ./goal { Goal, Target, whole_top }
 import ./grip { ticks_per_second }
 import ./scars { Scars, Stitch }
@@ -51,14 +51,19 @@ pub table Recipe | title: Str {
 }
 
 fn layer(left: F64, right: F64, y: F64) -> Layer { Layer { left, right, y } }
-fn whole_layer(y: F64) -> Layer { layer(-60.0, 460.0, y) }
+fn whole_layer(y: Int) -> Layer { layer_across(0, right_edge, y) }
+
+// An end that's at a side runs on through it, so that no crack can get round.
+pub fn layer_across(left: Int, right: Int, y: Int) -> Layer {
+  layer(if left == 0 { -60.0 } else { F64(left) }, if right == right_edge { 460.0 } else { F64(right) }, F64(y))
+}
 
 table layers_for(experiment: Experiment, recipe: Recipe) -> List<Layer> {
   :free_play | :shelf => [layer(230.0, 350.0, 140.0)]
   :free_play | :steps => [layer(100.0, 180.0, 75.0), layer(160.0, 260.0, 135.0), layer(60.0, 120.0, 175.0), layer(250.0, 330.0, 195.0)]
-  :free_play | :cake  => [whole_layer(100.0), whole_layer(180.0)]
+  :free_play | :cake  => [whole_layer(100), whole_layer(180)]
   :sill      | _      => [layer(90.0, 340.0, 140.0)]
-  :lid       | _      => [whole_layer(165.0)]
+  :lid       | _      => [whole_layer(165)]
   :scars     | _      => [layer(205.0, 320.0, 75.0)]
   :diamonds  | _      => [layer(-60.0, 115.0, 90.0), layer(170.0, 460.0, 190.0)]
   _          | _      => []

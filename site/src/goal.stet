@@ -6,9 +6,9 @@ import ./gelatin { Gelatin }
 import ./geometry { column_of, right_edge }
 
 // A stretch of the top, in millimeters from the left side. It includes both ends.
-pub data Target { from: Int, to: Int }
+pub data Target { from: Int, to: Int, has_flags: Bool = true }
 
-pub const whole_top = Target { from: 0, to: right_edge }
+pub const whole_top = Target { from: 0, to: right_edge, has_flags: false }
 
 pub type Goal = spill(flecks: Int, target: Target) | sill(centimeters: Int)
 
@@ -16,7 +16,7 @@ pub type Outcome = open | reached | out_of_reach
 
 // The stretch to mark with flags, if there is one.
 pub fn Goal.flags(self) -> Target? {
-  if self is :spill(_, target) and target != whole_top { target } else { none }
+  if self is :spill(_, target) and target.has_flags { target } else { none }
 }
 
 pub fn Goal.needed(self) -> Int {
