@@ -124,7 +124,7 @@ h2 { font: 600 0.72rem var(--font-sans); letter-spacing: 0.08em; text-transform:
 .caption { padding: 0.7rem 0.5rem 0; text-align: center; font-size: 1rem; color: #d9c6cc }
 .caption strong { color: var(--amber) }
 
-[role=tablist] { min-width: 0; overflow-x: auto; border: 0; box-shadow: none; scrollbar-width: none }
+[role=tablist] { min-width: 0; flex-wrap: wrap; row-gap: 0; border: 0; box-shadow: none }
 [role=tab] { flex: none }
 .solved { position: relative; display: inline-flex; color: var(--solved) }
 
@@ -132,6 +132,13 @@ h2 { font: 600 0.72rem var(--font-sans); letter-spacing: 0.08em; text-transform:
 .brief h2 { font: 600 1.25rem var(--font-heading); letter-spacing: 0; text-transform: none; color: #fff }
 .brief header button { margin-inline-end: -0.45rem }
 .brief > p { min-height: 3lh; color: #e6d7dc }
+.brief :is(h2, p) { overflow-wrap: anywhere }
+.question { display: block; white-space: pre-wrap }
+.question:not(:empty) { margin-bottom: 0.3rem }
+.brief footer { display: flex; gap: 0.5rem }
+.brief footer button { flex: 1 }
+.panel :is(footer, h2) button:not(.primary) { background: #3a2832 }
+.panel :is(footer, h2) button:not(.primary):hover { background: var(--line) }
 .brief strong { color: var(--solved) }
 .panel > .reached { border-color: var(--solved) }
 .panel > .out_of_reach { border-color: var(--amber) }
@@ -164,7 +171,7 @@ h2 { font: 600 0.72rem var(--font-sans); letter-spacing: 0.08em; text-transform:
   h1 { font-size: 1.1rem }
   .caption { min-height: 3.3rem; font-size: 0.875rem }
   .lab > header { flex-wrap: wrap; gap: 0; padding-block: 0.5rem }
-  [role=tablist] { order: 1; width: 100%; justify-content: space-between; gap: 0.55rem }
+  [role=tablist] { order: 1; width: 100%; gap: 0 0.55rem }
   [role=tab] { font-size: 0.8rem }
   .bench { grid-template-columns: minmax(0, 1fr); gap: 0.6rem }
   .panel { display: contents }

@@ -4,17 +4,21 @@ import widgets/toasts
 import widgets/tooltips
 import ./bench { Bench }
 import ./block { Block }
-import ./card { Card, ExperimentTabs }
+import ./card { Card }
 import ./controls { Controls }
 import ./crack { Crack }
+import ./designer { Designer }
+import ./easel { Easel }
 import ./gauge { Caption, Gauge }
 import ./hands
 import ./help { Help }
 import ./keys
 import ./lab
 import ./ledger { Ledger }
+import ./notebook
 import ./sound
 import ./stage { Stage }
+import ./tab_row { TabRow }
 
 // The rules are proved of these ways to fill, nick and grow a crack, so the page may use no other.
 claim never uses Block.inject except [Bench.tick]
@@ -32,7 +36,7 @@ view Page() {
   <div class="lab dark" on.keydown={keys.press(event)} on.keyup={hands.lift_key(event)}>
     <header>
       <h1>"Magma in a Gelatin Block"</h1>
-      <ExperimentTabs/>
+      <TabRow/>
       <button
         class="ghost icon"
         aria-label="How it works"
@@ -47,13 +51,18 @@ view Page() {
     </header>
     <main>
       <tabs.Panel id="experiments" class="bench">
-        <div class="stage"><Stage/><Toolbar/><Caption/></div>
-        <div class="panel">
-          <Card/>
-          <Controls/>
-          <Gauge/>
-          <Ledger/>
-        </div>
+        if notebook.is_designing {
+          <div class="stage"><Easel/><Toolbar/></div>
+          <div class="panel"><Designer/></div>
+        } else {
+          <div class="stage"><Stage/><Toolbar/><Caption/></div>
+          <div class="panel">
+            <Card/>
+            <Controls/>
+            <Gauge/>
+            <Ledger/>
+          </div>
+        }
       </tabs.Panel>
     </main>
     if @shows_help { <Help on.close={@shows_help = false}/> }

@@ -1,55 +1,58 @@
-// The row of experiments, and the card that explains the one on the bench.
+// The card that explains the lesson on the bench.
 import icons { Icon }
-import widgets/tabs
-import ./experiment { Experiment, Recipe, goal_of }
+import ./experiment { Recipe }
 import ./goal { Goal }
 import ./lab
 import ./notebook
 import ./wording
 
-pub view ExperimentTabs() {
-  <tabs.Tabs
-    id="experiments"
-    aria-label="Experiments"
-    items={Experiment.all}
-    selected={lab.experiment}
-    on.select={if value != lab.experiment { notebook.begin(value) }}
-  >
-    view label(choice) {
-      {choice.title}
-      if notebook.is_solved(choice) {
-        <span class="solved">
-          <Icon name={icons.check}/><span class="sr-only">"(solved)"</span>
-        </span>
-      }
-    }
-  </tabs.Tabs>
-}
-
 pub view Card() {
   <section class="brief {notebook.outcome.name}" aria-label="This experiment">
     <header>
-      <h2>{lab.experiment.title}</h2>
-      <button class="ghost small" on.click={notebook.begin(lab.experiment)}>
+      <h2>{lab.lesson.title()}</h2>
+      <button class="ghost small" on.click={notebook.begin(lab.lesson)}>
         <Icon name={icons.rotate_ccw}/>
         "Fresh block"
       </button>
     </header>
-    <p aria-live="polite">
-      match notebook.outcome {
-        :open
-          if lab.experiment == :free_play
-            and lab.bench.syringe.is_empty() => "The syringe is empty. A fresh block comes with a full one."
-        :open => "{wording.brief(lab.experiment)}"
-        :reached => {
-          <strong>"Solved. "</strong>
-          {wording.moral(lab.experiment)}
-        }
-        :out_of_reach => if goal_of(lab.experiment) is some(goal) { {wording.describe_loss(goal)} }
-      }
-    </p>
-    if goal_of(lab.experiment) is some(goal) { <Progress goal={goal}/> } else { <Recipes/> }
+    <Brief/>
+    if lab.lesson.goal() is some(goal) { <Progress goal={goal}/> }
+    match lab.lesson {
+      :built_in(experiment) => if experiment == :free_play { <Recipes/> }
+      :own(_) => <footer><DesignButton/></footer>
+    }
   </section>
+}
+
+// A design's question stays up however the run goes, since that's what the class is to answer.
+view Brief() {
+  <p aria-live="polite">
+    if lab.lesson is :own(design) { <span class="question">{design.question}</span> }
+    match notebook.outcome {
+      :open
+        if lab.lesson.goal() is none
+          and lab.bench.syringe.is_empty() => "The syringe is empty. A fresh block comes with a full one."
+      :open => "{wording.introduce(lab.lesson)}"
+      :reached => {
+        <strong>"Solved. "</strong>
+        if lab.lesson is :built_in(experiment) { {wording.moral(experiment)} }
+      }
+      :out_of_reach => if lab.lesson.goal() is some(goal) { {wording.describe_loss(goal)} }
+    }
+  </p>
+}
+
+view DesignButton() {
+  <button
+    id="design"
+    class="small"
+    on.click={
+      notebook.go_to_design()
+      Window.focus("try-it")
+    }
+  >
+    <Icon name={icons.pencil_ruler}/>"Design"
+  </button>
 }
 
 view Progress(goal: Goal) {
@@ -60,9 +63,9 @@ view Progress(goal: Goal) {
         <div style.width="{min(100 * notebook.progress / goal.needed(), 100)}%"></div>
       </div>
     </div>
-    if notebook.outcome == :reached {
-      <button class="small" on.click={notebook.begin(lab.experiment.next() else :free_play)}>
-        if lab.experiment.next() is none { "Play on" } else { "Next" }
+    if notebook.outcome == :reached and lab.lesson is :built_in(experiment) {
+      <button class="small" on.click={notebook.begin(:built_in(experiment.next() else :free_play))}>
+        if experiment.next() is none { "Play on" } else { "Next" }
         <Icon name={icons.arrow_right}/>
       </button>
     }

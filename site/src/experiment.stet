@@ -55,7 +55,11 @@ fn whole_layer(y: Int) -> Layer { layer_across(0, right_edge, y) }
 
 // An end that's at a side runs on through it, so that no crack can get round.
 pub fn layer_across(left: Int, right: Int, y: Int) -> Layer {
-  layer(if left == 0 { -60.0 } else { F64(left) }, if right == right_edge { 460.0 } else { F64(right) }, F64(y))
+  layer(
+    if left == 0 { -60.0 } else { F64(left) },
+    if right == right_edge { 460.0 } else { F64(right) },
+    F64(y),
+  )
 }
 
 table layers_for(experiment: Experiment, recipe: Recipe) -> List<Layer> {

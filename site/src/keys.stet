@@ -25,6 +25,7 @@ var listener = shortcuts.Listener()
 
 pub fn press(event: KeyEvent) {
   shortcut = @listener.press(event, @commands) else return
+  if notebook.is_designing and shortcut != :polarize { return }
   match shortcut {
     :steer_left => nudge_paddles(10, -10)
     :steer_right => nudge_paddles(-10, 10)
@@ -35,7 +36,7 @@ pub fn press(event: KeyEvent) {
     _ if event.repeat => return
     :inject => hands.hold_plunger(event)
     :polarize => stage.toggle_stress()
-    :fresh_block => notebook.begin(lab.experiment)
+    :fresh_block => notebook.begin(lab.lesson)
   }
 }
 

@@ -1,15 +1,16 @@
 // The page's state: the bench, and the clock that runs it.
 import ./bench { leftmost_needle, rightmost_needle }
-import ./experiment { Experiment, Recipe, Tool, allows, lay_out, opening_bench }
+import ./experiment { Recipe, Tool, opening_bench }
 import ./geometry { Vector }
 import ./grip { Paddles, tick_seconds }
+import ./lesson { Lesson }
 import ./parts { Side }
 import ./picture/shape { Shape }
 import ./report { report_on }
 import ./sound
 import ./spray { Spray }
 
-pub var experiment = Experiment.free_play
+pub var lesson = Lesson.built_in(:free_play)
 pub var bench = opening_bench()
 pub var spray = Spray()
 
@@ -23,14 +24,14 @@ pub var report = report_on(@bench.block)
 // Time that has passed, but doesn't yet make a whole tick.
 var spare_seconds = 0.0
 
-pub fn set_up(chosen: Experiment, recipe: Recipe) {
-  @experiment = chosen
-  @bench = lay_out(chosen, recipe)
+pub fn set_up(chosen: Lesson, recipe: Recipe) {
+  @lesson = chosen
+  @bench = chosen.pour(recipe)
   @spray = Spray()
   @report = report_on(@bench.block)
 }
 
-pub fn can_use(tool: Tool) -> Bool { allows(@experiment, tool) }
+pub fn can_use(tool: Tool) -> Bool { @lesson.allows(tool) }
 
 // A hidden tab gets no frames, so a long gap counts as a short one.
 pub fn pass_time(seconds: F64) {

@@ -45,4 +45,6 @@ pub fn brief(tab: BrowserTab) -> Text { tab.texts(css(".brief > p")).join("") }
 
 pub fn caption(tab: BrowserTab) -> Text { tab.texts(css(".caption")).join("") }
 
+pub fn ticked_tabs(tab: BrowserTab) -> List<Text> { tab.texts(css("[role=tab]:has(.solved)")) }
+
 pub fn settings(tab: BrowserTab) -> List<Text> { tab.texts(css(".setting")) }

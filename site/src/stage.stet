@@ -49,14 +49,14 @@ fn animate(canvas: HTMLCanvasElement) {
 fn look(film: OffscreenCanvas) -> scene.Look {
   scene.Look {
     shape: lab.current_shape(),
-    experiment: lab.experiment,
+    lesson: lab.lesson,
     is_solved: notebook.outcome == :reached,
     film: if @shows_stress { film } else { none },
   }
 }
 
 // The canvas gets a pixel for each of the screen's, up to a size that stays quick to paint.
-fn fit_to_screen(canvas: HTMLCanvasElement) {
+pub fn fit_to_screen(canvas: HTMLCanvasElement) {
   width = (F64(canvas.client_width) * window.device_pixel_ratio).to_int_clamped(260, 2080)
   height = (F64(width) * picture_height / picture_width).to_int_clamped(1, 2080)
   if canvas.width == width and canvas.height == height { return }

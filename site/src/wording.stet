@@ -1,9 +1,20 @@
 // What the page says about each experiment, and how it's going.
 import ./experiment { Experiment }
 import ./goal { Goal }
+import ./lesson { Lesson }
 import ./report { Activity }
 
-pub table brief(experiment: Experiment) -> Str {
+// A design that asks a question needs no other introduction.
+pub fn introduce(lesson: Lesson) -> Text {
+  match lesson {
+    :built_in(experiment) => brief(experiment)
+    :own(design) if not design.question.is_empty() => ""
+    _ if lesson.goal() is none => "Inject syrup, and see where it goes."
+    else => "Spill the glitter between the flags."
+  }
+}
+
+table brief(experiment: Experiment) -> Str {
   :free_play => "Inject syrup, then drag a paddle or press on the block. Cracks curve toward whatever presses. For a challenge, pick a tab above."
   :steer     => "Spill the glitter between the flags. Push one paddle in, and a crack bends toward it."
   :thumb     => "The paddles are locked. Press and hold ahead of the crack to lead it to the flags, and then let go."
@@ -28,7 +39,7 @@ pub table moral(experiment: Experiment) -> Str {
 
 pub table describe_loss(goal: Goal) -> Str {
   :spill(_, _) => "Too much glitter missed the flags, so there isn’t enough left. Try again with a fresh block."
-  :sill(_) => "The syrup escaped before the sill was long enough. Try again with a fresh block."
+  :sill(_)     => "The syrup escaped before the sill was long enough. Try again with a fresh block."
 }
 
 pub fn describe_progress(goal: Goal, progress: Int) -> Text {
