@@ -154,12 +154,31 @@ h2 { font: 600 0.72rem var(--font-sans); letter-spacing: 0.08em; text-transform:
 .brief .segmented button { flex: 1 1 auto; padding-inline: 0.4rem }
 .brief .segmented [aria-pressed=true] { background: var(--line) }
 
+.form { font-size: 0.85rem }
+.form h2 { align-items: center }
+.form h2 button { letter-spacing: 0; text-transform: none }
+.form label { gap: 0.2rem; font-weight: 400; font-size: inherit; color: #c2aab2 }
+.form :is(.input, .title, textarea) { border-color: var(--line); background: var(--room); color: #fff }
+.form .title { font: 600 1.15rem var(--font-heading) }
+.form textarea { min-height: 3.4rem; resize: none }
+.form .input { min-width: 0; padding-inline: 0.45rem; gap: 0.15rem; color: var(--muted-foreground) }
+.form .input input { width: 100%; min-width: 0; padding: 0; appearance: textfield; font-variant-numeric: tabular-nums; color: #fff }
+.form .input input::-webkit-inner-spin-button { display: none }
+.fields { display: grid; grid-auto-flow: column; grid-auto-columns: minmax(0, 1fr); gap: 0.5rem }
+.form label:has([type=checkbox]) { gap: 0.4rem; color: #e6d7dc }
+.locks { display: flex; align-items: center; justify-content: space-between; color: #c2aab2 }
+.layer { display: grid; grid-template-columns: 1.6rem repeat(3, minmax(0, 1fr)) 1.75rem; align-items: center; gap: 0.3rem; color: #c2aab2 }
+.layer + .layer { margin-top: -0.3rem }
+.layer .grip { width: 1.5rem; height: 1.5rem; min-height: 0; padding: 0; border: 0; border-radius: 50%; background: #1c7a5f; color: #fff }
+.panel .refusal { min-height: 0; color: var(--amber) }
+
 .help { width: min(50rem, 100vw - 1.5rem); max-width: none; border: 1px solid var(--line); background: var(--surface) }
 .help header { display: flex; align-items: center; justify-content: space-between }
 .help h2 { margin: 0; font: 600 1.4rem var(--font-heading); letter-spacing: 0; text-transform: none; color: var(--amber) }
 .help-columns { display: grid; grid-template-columns: repeat(auto-fit, minmax(17rem, 1fr)); gap: 1.2rem 2.2rem; align-items: start }
 
-.toast { border: 1px solid var(--solved); background: var(--surface) }
+.toast { border: 1px solid var(--amber); background: var(--surface) }
+.toast[data-kind=success] { border-color: var(--solved) }
 
 /* On a small picture, the toolbar's words would cover the flags. */
 @media (max-width: 64rem) {
@@ -176,4 +195,10 @@ h2 { font: 600 0.72rem var(--font-sans); letter-spacing: 0.08em; text-transform:
   .bench { grid-template-columns: minmax(0, 1fr); gap: 0.6rem }
   .panel { display: contents }
   .brief { order: -1 }
+}
+
+/* On a phone the tabs take two even rows. */
+@media (max-width: 32rem) {
+  [role=tablist] { display: grid; grid-template-columns: repeat(5, auto); gap: 0 }
+  [role=tab] { justify-content: center; min-height: 2rem; height: 2rem }
 }

@@ -12,7 +12,7 @@ pub const place_step = 5
 pub const shortest_layer = 20
 pub const lowest_layer = 30
 pub const highest_layer = 220
-const most_layers = 6
+pub const most_layers = 6
 const layer_spacing = 25
 const flag_spacing = 10
 

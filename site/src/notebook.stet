@@ -44,10 +44,18 @@ pub fn pour(chosen: Recipe) {
   begin(:built_in(:free_play))
 }
 
-pub fn try_design() { begin(:own(studio.design)) }
+// Pressing the button can be what ends an entry, which leaves no time to read its refusal.
+pub fn try_design() {
+  if studio.refusal is some(refusal) {
+    toasts.show("Your last change wasn’t made. {refusal.reason}", kind: :warning)
+  }
+
+  begin(:own(studio.design))
+}
 
 pub fn go_to_design() {
   begin(:own(studio.design))
+  studio.forget_refusal()
   @is_designing = true
 }
 

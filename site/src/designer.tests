@@ -1,0 +1,159 @@
+import test_tabs { BrowserTab, css, open_tab, wait }
+import ./design { Draft, changed, first_design, ledge, stack_of }
+import ./page { brief, ledger, ticked_tabs }
+import ./studio { kept, open_designer }
+
+with test_tabs
+
+fn reasons(tab: BrowserTab) -> List<Text> { tab.texts(css(".refusal")) }
+
+fn enter(tab: BrowserTab, field: Str, text: Str) {
+  tab.type(field, text)
+  tab.press("enter")
+}
+
+fn tab_to(tab: BrowserTab, control: Str) {
+  for _ in 0..30 {
+    if tab.is_focused(control) { return }
+    tab.press("tab")
+  }
+
+  panic("the Tab key never reaches {control}")
+}
+
+test "Ledge is designed by keyboard alone, sets off no shortcut, and is there after a reload" {
+  set_time_limit(120s)
+  tab = open_tab("/")
+  tab.set_frame_rate(4)
+  tab_to(tab, "Free play")
+  tab.press("end")
+  for (control, text) in [
+    ("Title", "Ledge, piped in"),
+    ("Title", "Ledge"),
+    ("Question", "Is <b>this</b> a way in? 50% & más"),
+    ("Add a layer", ""),
+    ("Layer 1 from", "0"),
+    ("Layer 1 to", "25"),
+    ("Layer 1 up", "12"),
+    ("Syringe", "120"),
+    ("Lock the paddles", ""),
+    ("Lock the thumb", ""),
+    ("Spill glitter between two flags", ""),
+    ("Flecks", "40"),
+    ("Left flag", "24"),
+    ("Right flag", "28"),
+  ] {
+    tab_to(tab, control)
+    if text.is_empty() { tab.press("space") } else { tab.type(control, text) }
+  }
+
+  tab.press("tab")
+  expect kept(tab) == ledge and tab.attribute("See the stress", "aria-pressed") == "false"
+
+  tab.reload()
+  tab.press_in("Free play", "end")
+  fields = ["Title", "Layer 1 from", "Layer 1 to", "Layer 1 up", "Syringe", "Needle starts at"]
+  expect fields.map(it => tab.value(it)) == ["Ledge", "0.0", "25.0", "12.0", "120", "15.0"]
+  expect ["Flecks", "Left flag", "Right flag"].map(it => tab.value(it)) == ["40", "24.0", "28.0"]
+  expect Tool.all.map(tool => tab.is_checked("Lock the {tool.name}")) == [true, true, false]
+  expect tab.value("Question") == ledge.question
+  tab_to(tab, "Try it")
+  tab.press("enter")
+  wait(2s)
+  expect brief(tab) == "Is <b>this</b> a way in? 50% & más"
+  expect ledger(tab, "syrup") == ["0", "0", "0"]
+}
+
+test "the tick outlasts new words and a refusal, but not a layer that's moved and moved back" {
+  tab = open_designer(ledge, is_solved: true)
+  tab.type("Title", "Overhang")
+  tab.type("Question", "Why?")
+  enter(tab, "Syringe", "1201")
+  enter(tab, "Layer 1 up", "12")
+  expect ticked_tabs(tab) == ["Steer (solved)", "My block (solved)"]
+  for height in ["12.5", "12"] {
+    enter(tab, "Layer 1 up", height)
+    expect ticked_tabs(tab) == ["Steer (solved)"]
+  }
+
+  expect kept(tab).setup == ledge.setup
+}
+
+test "a change that would break a limit is refused with the reason, and its field goes back" {
+  set_time_limit(120s)
+  tab = open_designer(ledge)
+  tab.click("Add a layer")
+  for (field, text) in [
+    ("Layer 2 from", "20"), ("Layer 2 to", "40"), ("Layer 2 up", "14.5"), ("Syringe", "80"),
+  ] {
+    enter(tab, field, text)
+    expect reasons(tab).is_empty()
+  }
+
+  allowed = kept(tab)
+  expect allowed.setup.layers[1] == Slab { left: 200, right: 400, y: 145 }
+    and allowed.setup.drops == 80
+  for (field, text, reason) in [
+    ("Layer 2 up", "14", "Any two layers are at least 2.5 cm apart, in height or end to end."),
+    (
+      "Syringe",
+      "79",
+      "The syringe would hold fewer flecks than the goal. It has one in every two drops.",
+    ),
+    ("Needle starts at", "38.5", "The needle starts from 2 to 38 cm."),
+    ("Left flag", "24.2", "Places go by halves of a centimeter."),
+    ("Left flag", "27.5", "The right flag is at least 1 cm past the left one."),
+  ] {
+    before = tab.value(field)
+    enter(tab, field, text)
+    expect reasons(tab) == [reason] and tab.value(field) == before and kept(tab) == allowed
+  }
+}
+
+test "a title that's empty or too long is refused, and the last good one comes back" {
+  tab = open_designer(ledge)
+  tab.type("Title", "")
+  expect reasons(tab) == ["A title has 1 to 40 characters."]
+  tab.press("tab")
+  expect tab.value("Title") == "Ledge"
+
+  // Typing gets as far as the fortieth letter, and a paste is refused whole.
+  is_typed = each(true, false)
+  if is_typed { tab.type("Title", "a".repeat(41)) } else { tab.paste("Title", "a".repeat(41)) }
+  tab.click("Try it")
+  expect tab.texts(css(".brief h2")) == [if is_typed { "a".repeat(40) } else { "Ledge" }]
+  expect tab.is_visible("Your last change wasn’t made. A title has 1 to 40 characters.")
+}
+
+test "a seventh layer is refused until one is removed" {
+  tab = open_designer(changed(first_design, it => it.setup.layers = stack_of(6)))
+  tab.click("Add a layer")
+  expect reasons(tab) == ["A block has up to six layers."] and kept(tab).setup.layers.size == 6
+  tab.press_in("Remove layer 2", "enter")
+  tab.press("enter")
+  expect reasons(tab).is_empty()
+  expect kept(tab).setup.layers.map(slab => slab.y) == [30, 80, 105, 130, 155, 180]
+}
+
+test "the arrow keys move a whole layer, or one end of it, by halves" {
+  tab = open_designer(ledge)
+  tab.focus("Move layer 1 by the arrow keys")
+  for key in ["right", "right", "down", "left"] { tab.press(key) }
+  tab.press_in("Layer 1 to", "up")
+  expect kept(tab).setup.layers == [Slab { left: 5, right: 260, y: 115 }]
+}
+
+test "the designer fits a phone, a tablet and a laptop, at its fullest" {
+  design = changed(ledge, it => it.setup.layers = stack_of(6))
+  tab = open_designer(Draft { ..design, title: "W".repeat(40), question: "W".repeat(200) })
+  tab.resize(each(340, 860, 1280), 720)
+  expect not tab.overflows_horizontally(css("html"))
+    and not tab.overflows_horizontally("Layer 6 to")
+  tab.click("Try it")
+  expect not tab.overflows_horizontally(css("html"))
+}
+
+test "random clicking in the designer breaks nothing" {
+  set_time_limit(120s)
+  open_designer(ledge).run_random_steps(40)
+}
