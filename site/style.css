@@ -50,6 +50,12 @@ canvas {
 
 canvas.pressable { cursor: pointer }
 canvas.slidable { cursor: ew-resize }
+canvas.movable { cursor: move }
+canvas.drawable { cursor: crosshair }
+
+/* The designer's panel can be taller than the window, so the picture stays in view beside it. */
+.easel { position: sticky; top: 0.6rem }
+.easel + .panel { padding-bottom: 1rem }
 
 .panel { display: grid; gap: 0.65rem }
 
@@ -180,8 +186,10 @@ h2 { font: 600 0.72rem var(--font-sans); letter-spacing: 0.08em; text-transform:
 .toast { border: 1px solid var(--amber); background: var(--surface) }
 .toast[data-kind=success] { border-color: var(--solved) }
 
-/* On a small picture, the toolbar's words would cover the flags. */
+/* On a small picture the toolbar keeps to the margin, or it would cover a flag near the left side. */
 @media (max-width: 64rem) {
+  .toolbar { inset: 0.25rem auto auto 0.25rem; flex-direction: column; gap: 0.2rem }
+  .toolbar button { width: 1.75rem; min-width: 0; padding: 0 }
   .toolbar span { position: absolute; width: 1px; overflow: hidden; clip-path: inset(50%); white-space: nowrap }
 }
 
@@ -195,10 +203,11 @@ h2 { font: 600 0.72rem var(--font-sans); letter-spacing: 0.08em; text-transform:
   .bench { grid-template-columns: minmax(0, 1fr); gap: 0.6rem }
   .panel { display: contents }
   .brief { order: -1 }
+  .easel { position: relative; top: 0 }
 }
 
 /* On a phone the tabs take two even rows. */
 @media (max-width: 32rem) {
-  [role=tablist] { display: grid; grid-template-columns: repeat(5, auto); gap: 0 }
+  [role=tablist] { display: grid; grid-template-columns: repeat(5, minmax(max-content, 1fr)); gap: 0 }
   [role=tab] { justify-content: center; min-height: 2rem; height: 2rem }
 }

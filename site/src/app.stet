@@ -8,7 +8,7 @@ import ./card { Card }
 import ./controls { Controls }
 import ./crack { Crack }
 import ./designer { Designer }
-import ./easel { Easel }
+import ./easel { Easel, Hint }
 import ./gauge { Caption, Gauge }
 import ./hands
 import ./help { Help }
@@ -52,7 +52,7 @@ view Page() {
     <main>
       <tabs.Panel id="experiments" class="bench">
         if notebook.is_designing {
-          <div class="stage"><Easel/><Toolbar/></div>
+          <div class="stage easel"><Easel/><Toolbar/><Hint/></div>
           <div class="panel"><Designer/></div>
         } else {
           <div class="stage"><Stage/><Toolbar/><Caption/></div>

@@ -1,5 +1,6 @@
 // The canvas, and the loop that runs the bench and draws it.
 import browser
+import ./experiment { Tool }
 import ./hands
 import ./keys
 import ./lab
@@ -49,7 +50,8 @@ fn animate(canvas: HTMLCanvasElement) {
 fn look(film: OffscreenCanvas) -> scene.Look {
   scene.Look {
     shape: lab.current_shape(),
-    lesson: lab.lesson,
+    goal: lab.lesson.goal(),
+    free_tools: Tool.all.filter(tool => lab.can_use(tool)),
     is_solved: notebook.outcome == :reached,
     film: if @shows_stress { film } else { none },
   }

@@ -2,7 +2,8 @@
 import browser
 import ../bench { Bench }
 import ../block { glitter_in }
-import ../lesson { Lesson }
+import ../experiment { Tool }
+import ../goal { Goal }
 import ../parts { Side }
 import ../spray { Spray }
 import ./drawing { Pen }
@@ -17,7 +18,7 @@ import ./syrup
 import ./tools
 
 // `film` is there when the block is seen by polarized light.
-pub data Look { shape: Shape, lesson: Lesson, is_solved: Bool, film: OffscreenCanvas? }
+pub data Look { shape: Shape, goal: Goal?, free_tools: List<Tool>, is_solved: Bool, film: OffscreenCanvas? }
 
 pub fn draw(pen: Pen, bench: Bench, spray: Spray, look: Look) {
   // Every crack gets its flecks and so does the top, in either view, and no others are drawn.
@@ -42,17 +43,17 @@ pub fn draw(pen: Pen, bench: Bench, spray: Spray, look: Look) {
   room.draw_room(pen, is_lit)
   jelly.draw_top(pen, look.shape, is_lit)
   draw_front(pen, bench, look)
-  if look.lesson.goal()?.flags() is some(target) {
+  if look.goal?.flags() is some(target) {
     flags.draw_flags(pen, look.shape, target, look.is_solved)
   }
 
   eruption.draw_eruption(pen, look.shape, bench.block.vents, spray, bench.seconds())
   room.draw_stand(pen)
   for side in Side.all {
-    tools.draw_paddle(pen, look.shape, side, look.lesson.allows(:paddles))
+    tools.draw_paddle(pen, look.shape, side, look.free_tools.has(:paddles))
   }
 
-  tools.draw_needle(pen, bench, look.lesson.allows(:needle))
+  tools.draw_needle(pen, bench, look.free_tools.has(:needle))
   tools.draw_syringe(pen, bench)
   draw_glitter_inside(pen, bench, look.shape)
   tools.draw_thumb(pen, look.shape)

@@ -33,7 +33,7 @@ pub fn draw_paddle(pen: Pen, shape: Shape, side: Side, is_free: Bool) {
 }
 
 // The arrows on a knob show that it slides sideways.
-fn draw_knob(pen: Pen, center: Vector, radius: F64) {
+pub fn draw_knob(pen: Pen, center: Vector, radius: F64) {
   pen.fill_style =
     radial(pen, center - xy(2.0, 3.0), 1.6 * radius, [(0.0, "#f4f8ff"), (1.0, "#8796b0")])
   pen.begin_path()
