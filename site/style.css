@@ -132,6 +132,7 @@ h2 { font: 600 0.72rem var(--font-sans); letter-spacing: 0.08em; text-transform:
 
 [role=tablist] { min-width: 0; flex-wrap: wrap; row-gap: 0; border: 0; box-shadow: none }
 [role=tab] { flex: none }
+.shared { min-width: 1rem; max-width: 10rem; overflow: hidden; text-overflow: ellipsis; white-space: nowrap }
 .solved { position: relative; display: inline-flex; color: var(--solved) }
 
 .brief header { display: flex; align-items: center; justify-content: space-between; margin-block: -0.2rem }
@@ -142,7 +143,7 @@ h2 { font: 600 0.72rem var(--font-sans); letter-spacing: 0.08em; text-transform:
 .question { display: block; white-space: pre-wrap }
 .question:not(:empty) { margin-bottom: 0.3rem }
 .brief footer { display: flex; gap: 0.5rem }
-.brief footer button { flex: 1 }
+.brief footer > button { flex: 1 }
 .panel :is(footer, h2) button:not(.primary) { background: #3a2832 }
 .panel :is(footer, h2) button:not(.primary):hover { background: var(--line) }
 .brief strong { color: var(--solved) }
@@ -183,6 +184,25 @@ h2 { font: 600 0.72rem var(--font-sans); letter-spacing: 0.08em; text-transform:
 .help h2 { margin: 0; font: 600 1.4rem var(--font-heading); letter-spacing: 0; text-transform: none; color: var(--amber) }
 .help-columns { display: grid; grid-template-columns: repeat(auto-fit, minmax(17rem, 1fr)); gap: 1.2rem 2.2rem; align-items: start }
 
+.address, dialog.confirm { border: 1px solid var(--line); background: var(--surface); overflow-wrap: anywhere }
+:is(.address, dialog.confirm) h2 { font: 600 1.25rem var(--font-heading); letter-spacing: 0; text-transform: none; color: var(--amber) }
+.address > * + * { margin-top: 0.7rem }
+.address textarea { width: 100%; max-height: 40dvh; word-break: break-all; resize: none }
+
+.link-notice {
+  display: flex;
+  align-items: center;
+  justify-content: space-between;
+  gap: 0.5rem;
+  margin-bottom: 0.65rem;
+  padding: 0.5rem 0.5rem 0.5rem 0.95rem;
+  border: 1px solid var(--amber);
+  border-radius: 0.9rem;
+  background: var(--surface);
+}
+
+.link-notice strong { color: var(--amber) }
+
 .toast { border: 1px solid var(--amber); background: var(--surface) }
 .toast[data-kind=success] { border-color: var(--solved) }
 
@@ -210,4 +230,5 @@ h2 { font: 600 0.72rem var(--font-sans); letter-spacing: 0.08em; text-transform:
 @media (max-width: 32rem) {
   [role=tablist] { display: grid; grid-template-columns: repeat(5, minmax(max-content, 1fr)); gap: 0 }
   [role=tab] { justify-content: center; min-height: 2rem; height: 2rem }
+  .shared { max-width: 17vw }
 }

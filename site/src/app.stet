@@ -1,4 +1,5 @@
 import icons { Icon }
+import widgets/dialog
 import widgets/tabs
 import widgets/toasts
 import widgets/tooltips
@@ -16,9 +17,12 @@ import ./keys
 import ./lab
 import ./ledger { Ledger }
 import ./notebook
+import ./sharing { BrowserCopier, Copier, LinkNotice }
 import ./sound
 import ./stage { Stage }
 import ./tab_row { TabRow }
+
+with Copier = BrowserCopier {}
 
 // The rules are proved of these ways to fill, nick and grow a crack, so the page may use no other.
 claim never uses Block.inject except [Bench.tick]
@@ -50,6 +54,7 @@ view Page() {
       </button>
     </header>
     <main>
+      <LinkNotice/>
       <tabs.Panel id="experiments" class="bench">
         if notebook.is_designing {
           <div class="stage easel"><Easel/><Toolbar/><Hint/></div>
@@ -66,6 +71,7 @@ view Page() {
       </tabs.Panel>
     </main>
     if @shows_help { <Help on.close={@shows_help = false}/> }
+    <dialog.ConfirmDialog/>
     <toasts.ToastList/>
     <tooltips.Tooltips/>
   </div>

@@ -4,6 +4,7 @@ import ./experiment { Recipe }
 import ./goal { Goal }
 import ./lab
 import ./notebook
+import ./sharing { CopyLinkButton, EditCopyButton }
 import ./wording
 
 pub view Card() {
@@ -19,7 +20,8 @@ pub view Card() {
     if lab.lesson.goal() is some(goal) { <Progress goal={goal}/> }
     match lab.lesson {
       :built_in(experiment) => if experiment == :free_play { <Recipes/> }
-      :own(_) => <footer><DesignButton/></footer>
+      :own(design) => <footer><DesignButton/><CopyLinkButton design={design}/></footer>
+      :shared(design) => <footer><EditCopyButton design={design}/></footer>
     }
   </section>
 }
@@ -27,7 +29,7 @@ pub view Card() {
 // A design's question stays up however the run goes, since that's what the class is to answer.
 view Brief() {
   <p aria-live="polite">
-    if lab.lesson is :own(design) { <span class="question">{design.question}</span> }
+    <span class="question">{lab.lesson.question()}</span>
     match notebook.outcome {
       :open
         if lab.lesson.goal() is none
@@ -45,7 +47,6 @@ view Brief() {
 view DesignButton() {
   <button
     id="design"
-    class="small"
     on.click={
       notebook.go_to_design()
       Window.focus("try-it")

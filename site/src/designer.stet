@@ -5,6 +5,7 @@ import ./change { Change, new_aim }
 import ./design { Aim, Slab, place_step }
 import ./experiment { Tool }
 import ./notebook
+import ./sharing { CopyLinkButton }
 import ./studio { Topic }
 
 live setup = studio.design.setup
@@ -59,6 +60,7 @@ view Words() {
       >
         <Icon name={icons.play}/>"Try it"
       </button>
+      <CopyLinkButton design={studio.design}/>
     </footer>
   </section>
 }

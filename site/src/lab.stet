@@ -31,6 +31,12 @@ pub fn set_up(chosen: Lesson, recipe: Recipe) {
   @report = report_on(@bench.block)
 }
 
+// Gives a fresh bench for free play the two shots that the page opens with.
+pub fn set_up_opening() {
+  @bench = opening_bench()
+  @report = report_on(@bench.block)
+}
+
 pub fn can_use(tool: Tool) -> Bool { @lesson.allows(tool) }
 
 // A hidden tab gets no frames, so a long gap counts as a short one.

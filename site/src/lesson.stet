@@ -5,26 +5,33 @@ import ./experiment { Experiment, Recipe, Tool, allows, goal_of, lay_out }
 import ./goal { Goal }
 
 // A lesson keeps its own copy of a design, so nothing that's done to the design changes a run.
-pub type Lesson = built_in(Experiment) | own(Design)
+pub type Lesson = built_in(Experiment) | own(Design) | shared(Design)
 
 pub fn Lesson.title(self) -> Text {
   match self {
     :built_in(experiment) => experiment.title
-    :own(design) => design.title
+    :own(design) | :shared(design) => design.title
+  }
+}
+
+pub fn Lesson.question(self) -> Text {
+  match self {
+    :built_in(_) => ""
+    :own(design) | :shared(design) => design.question
   }
 }
 
 pub fn Lesson.goal(self) -> Goal? {
   match self {
     :built_in(experiment) => goal_of(experiment)
-    :own(design) => design.goal()
+    :own(design) | :shared(design) => design.goal()
   }
 }
 
 pub fn Lesson.allows(self, tool: Tool) -> Bool {
   match self {
     :built_in(experiment) => allows(experiment, tool)
-    :own(design) => design.allows(tool)
+    :own(design) | :shared(design) => design.allows(tool)
   }
 }
 
@@ -32,6 +39,6 @@ pub fn Lesson.allows(self, tool: Tool) -> Bool {
 pub fn Lesson.pour(self, recipe: Recipe) -> Bench {
   match self {
     :built_in(experiment) => lay_out(experiment, recipe)
-    :own(design) => design.pour()
+    :own(design) | :shared(design) => design.pour()
   }
 }

@@ -44,6 +44,12 @@ pub fn pour(chosen: Recipe) {
   begin(:built_in(:free_play))
 }
 
+// Goes back to how the page is when it opens.
+pub fn open_as_usual() {
+  pour(:shelf)
+  lab.set_up_opening()
+}
+
 // Pressing the button can be what ends an entry, which leaves no time to read its refusal.
 pub fn try_design() {
   if studio.refusal is some(refusal) {
@@ -71,6 +77,7 @@ pub fn check_goal() {
   match lesson {
     :built_in(experiment) => remember(experiment)
     :own(design) => studio.note_solved(design)
+    :shared(_) => return
   }
 }
 

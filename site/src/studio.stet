@@ -10,6 +10,8 @@ live saved = storage.slot("design", OwnDesign(first_design))
 pub live design = @saved.value.design
 pub live is_solved = @saved.value.is_solved
 
+pub fn replace_design(design: Design) { @saved.set(OwnDesign(design)) }
+
 pub fn note_solved(played: Design) { @saved.change(it => it.note_solved(played)) }
 
 // The parts of the designer's panel. A refusal is shown in the one that it's about.

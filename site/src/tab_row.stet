@@ -1,17 +1,27 @@
-// The row of tabs: free play, the experiments and "My block".
+// The row of tabs: free play, the experiments, "My block" and any design that came by a link.
 import icons { Icon }
 import widgets/tabs
+import ./design { Design }
 import ./experiment { Experiment }
 import ./lab
 import ./lesson { Lesson }
 import ./notebook
+import ./sharing
 import ./studio
 
-type Tab = built_in(Experiment) | own
+type Tab = built_in(Experiment) | own | shared(Design)
 
 table tab_of(lesson: Lesson) -> Tab {
   :built_in(experiment) => :built_in(experiment)
   :own(_)               => :own
+  :shared(design) => :shared(design)
+}
+
+fn all_tabs() -> List<Tab> {
+  var all = Experiment.all.map(it => Tab.built_in(it))
+  all.push(:own)
+  if sharing.received is some(design) { all.push(:shared(design)) }
+  all
 }
 
 fn select(tab: Tab) {
@@ -19,6 +29,7 @@ fn select(tab: Tab) {
   match tab {
     :built_in(experiment) => notebook.begin(:built_in(experiment))
     :own => notebook.go_to_design()
+    :shared(design) => notebook.begin(:shared(design))
   }
 }
 
@@ -26,7 +37,7 @@ pub view TabRow() {
   <tabs.Tabs
     id="experiments"
     aria-label="Experiments"
-    items={Experiment.all.map(it => Tab.built_in(it)) + [Tab.own]}
+    items={all_tabs()}
     selected={tab_of(lab.lesson)}
     on.select={select(value)}
   >
@@ -34,6 +45,7 @@ pub view TabRow() {
       match tab {
         :built_in(it) => <Label title={it.title} is_solved={notebook.is_solved(it)}/>
         :own => <Label title="My block" is_solved={studio.is_solved}/>
+        :shared(design) => <span class="shared">{design.title}</span>
       }
     }
   </tabs.Tabs>

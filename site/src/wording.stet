@@ -8,7 +8,7 @@ import ./report { Activity }
 pub fn introduce(lesson: Lesson) -> Text {
   match lesson {
     :built_in(experiment) => brief(experiment)
-    :own(design) if not design.question.is_empty() => ""
+    _ if not lesson.question().is_empty() => ""
     _ if lesson.goal() is none => "Inject syrup, and see where it goes."
     else => "Spill the glitter between the flags."
   }
