@@ -130,7 +130,7 @@ h2 { font: 600 0.72rem var(--font-sans); letter-spacing: 0.08em; text-transform:
 .caption { padding: 0.7rem 0.5rem 0; text-align: center; font-size: 1rem; color: #d9c6cc }
 .caption strong { color: var(--amber) }
 
-[role=tablist] { min-width: 0; flex-wrap: wrap; row-gap: 0; border: 0; box-shadow: none }
+[role=tablist] { min-width: 0; flex-wrap: wrap; justify-content: end; row-gap: 0; border: 0; box-shadow: none }
 [role=tab] { flex: none }
 .shared { min-width: 1rem; max-width: 10rem; overflow: hidden; text-overflow: ellipsis; white-space: nowrap }
 .solved { position: relative; display: inline-flex; color: var(--solved) }
@@ -140,7 +140,7 @@ h2 { font: 600 0.72rem var(--font-sans); letter-spacing: 0.08em; text-transform:
 .brief header button { margin-inline-end: -0.45rem }
 .brief > p { min-height: 3lh; color: #e6d7dc }
 .brief :is(h2, p) { overflow-wrap: anywhere }
-.question { display: block; white-space: pre-wrap }
+.question { display: block; max-height: 12lh; overflow-y: auto; white-space: pre-wrap }
 .question:not(:empty) { margin-bottom: 0.3rem }
 .brief footer { display: flex; gap: 0.5rem }
 .brief footer > button { flex: 1 }
@@ -186,6 +186,7 @@ h2 { font: 600 0.72rem var(--font-sans); letter-spacing: 0.08em; text-transform:
 
 .address, dialog.confirm { border: 1px solid var(--line); background: var(--surface); overflow-wrap: anywhere }
 :is(.address, dialog.confirm) h2 { font: 600 1.25rem var(--font-heading); letter-spacing: 0; text-transform: none; color: var(--amber) }
+.confirm-buttons button:not(.danger) { background: #3a2832 }
 .address > * + * { margin-top: 0.7rem }
 .address textarea { width: 100%; max-height: 40dvh; word-break: break-all; resize: none }
 
@@ -201,6 +202,7 @@ h2 { font: 600 0.72rem var(--font-sans); letter-spacing: 0.08em; text-transform:
   background: var(--surface);
 }
 
+.link-notice p { margin: 0 }
 .link-notice strong { color: var(--amber) }
 
 .toast { border: 1px solid var(--amber); background: var(--surface) }
@@ -218,7 +220,7 @@ h2 { font: 600 0.72rem var(--font-sans); letter-spacing: 0.08em; text-transform:
   h1 { font-size: 1.1rem }
   .caption { min-height: 3.3rem; font-size: 0.875rem }
   .lab > header { flex-wrap: wrap; gap: 0; padding-block: 0.5rem }
-  [role=tablist] { order: 1; width: 100%; gap: 0 0.55rem }
+  [role=tablist] { order: 1; width: 100%; justify-content: space-between; gap: 0 0.55rem }
   [role=tab] { font-size: 0.8rem }
   .bench { grid-template-columns: minmax(0, 1fr); gap: 0.6rem }
   .panel { display: contents }
@@ -229,6 +231,7 @@ h2 { font: 600 0.72rem var(--font-sans); letter-spacing: 0.08em; text-transform:
 /* On a phone the tabs take two even rows. */
 @media (max-width: 32rem) {
   [role=tablist] { display: grid; grid-template-columns: repeat(5, minmax(max-content, 1fr)); gap: 0 }
-  [role=tab] { justify-content: center; min-height: 2rem; height: 2rem }
-  .shared { max-width: 17vw }
+  [role=tab] { justify-content: center; gap: 0.1rem; min-height: 2rem; height: 2rem }
+  .solved svg { width: 0.8rem }
+  .shared { max-width: 16vw }
 }

@@ -1,5 +1,7 @@
+import json
 import test_tabs { BrowserTab, css, open_blank_tab, open_tab, role, wait }
 import ./design { Draft, Setup, changed, first_design, ledge, stack_of }
+import ./experiment { Experiment }
 import ./page { brief, give_shots, ledger, point_at, settings, shows_thumb, ticked_tabs }
 import ./studio { kept, open_designer }
 
@@ -138,8 +140,11 @@ test "the address is shown if the browser won't copy it"
   expect tab.count(role(:dialog)) == 0
 }
 
-test "the longest title's tab is in view on a phone, a tablet and a laptop" {
+test "the longest title's tab is in view on a phone, a tablet and a laptop, beside every tick" {
   tab = open_tab(address_of(Draft { ..first_design, title: "W".repeat(40) }))
+  tab.store(:local, "notebook", json.fill(`{"solved": ?}`, Experiment.all[1..].map(it => it.name)))
+  tab.store(:local, "design", studio.saved_text(ledge, true))
+  expect ticked_tabs(tab).size == 8
   width = each(340, 600, 860, 1280)
   tab.resize(width, 720)
   box = tab.bounding_box(css("[role=tab][aria-selected=true]"))
