@@ -20,6 +20,7 @@ import ./notebook
 import ./sharing { BrowserCopier, Copier, LinkNotice }
 import ./sound
 import ./stage { Stage }
+import ./studio
 import ./tab_row { TabRow }
 
 with Copier = BrowserCopier {}
@@ -33,6 +34,10 @@ claim never uses Block.move_cracks except [Bench.tick]
 // Only hands knows whether another hand still has hold of a part, so only it may let one go.
 claim never uses lab.release_plunger except [hands.release]
 claim never uses lab.lift_thumb except [hands.release]
+
+// Nobody's design is replaced without their say-so, and only reaching a goal ticks it.
+claim before studio.replace_design(_) { dialog.confirm returned true }
+claim never uses studio.note_solved except [notebook.check_goal]
 
 view Page() {
   var shows_help = false

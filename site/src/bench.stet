@@ -31,6 +31,8 @@ pub type Bench {
   claim @syringe.glitter + @block.injected.glitter == @supply.glitter
   // The syringe stays evenly mixed, with a fleck in every second drop.
   claim (2 * @syringe.glitter - @syringe.syrup).abs() <= 1
+  // Nothing changes a layer once the block is poured.
+  claim every method { identical(@block.gelatin.layers, old @block.gelatin.layers) }
   // Only time moves syrup or cracks. The controls don't, even one that's added later.
   claim every method except [tick] {
     @supply == old @supply

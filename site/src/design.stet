@@ -145,6 +145,14 @@ pub fn Design.pour(self) -> Bench {
   claim result.block.pockets.is_empty() and result.block.injected.is_empty()
   claim not result.is_pumping()
 
+  // It has just the design's layers, and an end at a side runs on well past it.
+  spec poured = result.block.gelatin.layers
+  claim poured.size == @setup.layers.size and every at, slab in @setup.layers {
+    poured[at].y == F64(slab.y)
+      and poured[at].left == (if slab.left == 0 { -60.0 } else { F64(slab.left) })
+      and poured[at].right == (if slab.right == 400 { 460.0 } else { F64(slab.right) })
+  }
+
   // No goal is lost before it's begun.
   claim if @setup.aim is some(aim) { aim.flecks <= result.syringe.glitter }
 

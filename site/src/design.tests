@@ -144,3 +144,26 @@ test "a design that's laid out as Lid is plays as Lid does, tick for tick" {
   expect benches[0].block.injected.syrup == 90
   expect spills(benches[0]) == if is_stretched { [(201, 90, 45)] } else { [] }
 }
+
+type Halves = Int where 0 <= it <= 80
+
+test "any design can be played to the last drop" (
+  slabs: [(Halves, Halves, Halves); 12],
+  needle_x: NeedleX,
+  paddles: Paddles,
+) {
+  set_time_limit(120s)
+  var design: Design = changed(first_design, it => it.setup.drops = 120)
+  for (from, to, height) in slabs {
+    slab = Slab { left: 5 * min(from, to), right: 5 * max(from, to), y: 30 + 5 * (height % 39) }
+    design = Design.of(changed(design, it => it.setup.layers.push(slab))) else continue
+  }
+
+  var bench = design.pour()
+  bench.move_needle(needle_x)
+  bench.paddles = paddles
+  bench.is_plunger_held = true
+  run(edit bench, 12.0)
+  expect bench.block.inside().syrup + bench.block.erupted().syrup == 120
+  expect bench.block.inside().glitter + bench.block.erupted().glitter == 60
+}

@@ -25,7 +25,9 @@ pub var hovered: Part? = none
 // How far a paddle is dragged, in the picture, to push it right in.
 const full_push_drag = 26.0
 
-pub fn place_of(event: PointerEvent) -> Vector { xy(event.x, event.y) * (picture_width / event.width) }
+pub fn place_of(event: PointerEvent) -> Vector {
+  xy(event.x, event.y) * (picture_width / event.width)
+}
 
 fn part_under(event: PointerEvent) -> Part? {
   part = try part_at(place_of(event), lab.current_shape(), lab.bench.needle_x)

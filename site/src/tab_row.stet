@@ -14,7 +14,7 @@ type Tab = built_in(Experiment) | own | shared(Design)
 table tab_of(lesson: Lesson) -> Tab {
   :built_in(experiment) => :built_in(experiment)
   :own(_)               => :own
-  :shared(design) => :shared(design)
+  :shared(design)       => :shared(design)
 }
 
 fn all_tabs() -> List<Tab> {

@@ -33,7 +33,9 @@ fn draw_grid(pen: Pen) {
 
   pen.fill_style = "#d9c6cc"
   pen.font = "8px system-ui, sans-serif"
-  for y in 50..240 by 50 { pen.fill_text("{y / 10} cm", origin.x - 24.0, placed(0, y).y) }
+  for y in 50..240 by 50 {
+    pen.fill_text("{y / 10} cm", origin.x - 24.0, placed(0, y).y)
+  }
 }
 
 fn draw_layer_handles(pen: Pen, at: Int, slab: Slab, in_hand: Hit?) {

@@ -18,7 +18,13 @@ import ./syrup
 import ./tools
 
 // `film` is there when the block is seen by polarized light.
-pub data Look { shape: Shape, goal: Goal?, free_tools: List<Tool>, is_solved: Bool, film: OffscreenCanvas? }
+pub data Look {
+  shape: Shape,
+  goal: Goal?,
+  free_tools: List<Tool>,
+  is_solved: Bool,
+  film: OffscreenCanvas?,
+}
 
 pub fn draw(pen: Pen, bench: Bench, spray: Spray, look: Look) {
   // Every crack gets its flecks and so does the top, in either view, and no others are drawn.
