@@ -167,7 +167,7 @@ h2 { font: 600 0.72rem var(--font-sans); letter-spacing: 0.08em; text-transform:
 .form label { gap: 0.2rem; font-weight: 400; font-size: inherit; color: #c2aab2 }
 .form :is(.input, .title, textarea) { border-color: var(--line); background: var(--room); color: #fff }
 .form .title { font: 600 1.15rem var(--font-heading) }
-.form textarea { min-height: 3.4rem; resize: none }
+.form textarea { min-height: 3.4rem; max-height: 12lh; resize: none }
 .form .input { min-width: 0; padding-inline: 0.45rem; gap: 0.15rem; color: var(--muted-foreground) }
 .form .input input { width: 100%; min-width: 0; padding: 0; appearance: textfield; font-variant-numeric: tabular-nums; color: #fff }
 .form .input input::-webkit-inner-spin-button { display: none }

@@ -41,7 +41,7 @@ pub view Hint() {
     if studio.design.setup.layers.is_empty() {
       " Drag across the block to draw a layer, or along its top to plant flags."
     } else {
-      " Drag a layer, an end or a flag. Drop a layer in the bin to remove it."
+      " Drag a layer, an end or a flag, or draw another layer. Drop one in the bin to remove it."
     }
   </p>
 }

@@ -112,6 +112,7 @@ test "a link that's cut short, can't be read or breaks a limit is refused, and t
 test "an address that's changed without a reload opens or is refused in the same way" {
   tab = open_tab("/")
   tab.set_frame_rate(4)
+  tab.click("See the stress")
   expect not tab.is_visible("That link couldn’t be opened.")
   tab.visit(address_of(ledge))
   tab.click("Inject")
@@ -122,6 +123,9 @@ test "an address that's changed without a reload opens or is refused in the same
   expect selected_tab(tab) == ["Ledge"] and not tab.is_visible("That link couldn’t be opened.")
   tab.back()
   expect selected_tab(tab) == ["Free play"] and tab.count(css("[role=tab]")) == 9
+
+  // A reload would have turned this off.
+  expect tab.attribute("See the stress", "aria-pressed") == "true"
 }
 
 type StubbornCopier {}
