@@ -55,7 +55,7 @@ canvas.drawable { cursor: crosshair }
 
 /* The designer's panel can be taller than the window, so the picture stays in view beside it. */
 .easel { position: sticky; top: 0.6rem }
-.easel + .panel { padding-bottom: 1rem }
+.bench:has(.easel) { padding-bottom: 2.5rem }
 
 .panel { display: grid; gap: 0.65rem }
 
@@ -161,13 +161,13 @@ h2 { font: 600 0.72rem var(--font-sans); letter-spacing: 0.08em; text-transform:
 .brief .segmented button { flex: 1 1 auto; padding-inline: 0.4rem }
 .brief .segmented [aria-pressed=true] { background: var(--line) }
 
-.form { font-size: 0.85rem }
+.form { position: relative; font-size: 0.85rem }
 .form h2 { align-items: center }
 .form h2 button { letter-spacing: 0; text-transform: none }
 .form label { gap: 0.2rem; font-weight: 400; font-size: inherit; color: #c2aab2 }
 .form :is(.input, .title, textarea) { border-color: var(--line); background: var(--room); color: #fff }
 .form .title { font: 600 1.15rem var(--font-heading) }
-.form textarea { min-height: 3.4rem; max-height: 12lh; resize: none }
+.form textarea { height: 4.8rem; field-sizing: fixed; resize: none }
 .form .input { min-width: 0; padding-inline: 0.45rem; gap: 0.15rem; color: var(--muted-foreground) }
 .form .input input { width: 100%; min-width: 0; padding: 0; appearance: textfield; font-variant-numeric: tabular-nums; color: #fff }
 .form .input input::-webkit-inner-spin-button { display: none }
@@ -177,7 +177,23 @@ h2 { font: 600 0.72rem var(--font-sans); letter-spacing: 0.08em; text-transform:
 .layer { display: grid; grid-template-columns: 1.6rem repeat(3, minmax(0, 1fr)) 1.75rem; align-items: center; gap: 0.3rem; color: #c2aab2 }
 .layer + .layer { margin-top: -0.3rem }
 .layer .grip { width: 1.5rem; height: 1.5rem; min-height: 0; padding: 0; border: 0; border-radius: 50%; background: #1c7a5f; color: #fff }
-.panel .refusal { min-height: 0; color: var(--amber) }
+
+/* A reason takes no room. It can come as a press takes the focus, and mustn't move what's pressed. */
+.panel .refusal {
+  position: absolute;
+  z-index: 1;
+  inset: calc(100% - 0.5rem) 0.5rem auto;
+  min-height: 0;
+  margin: 0;
+  padding: 0.3rem 0.6rem;
+  border-radius: 0.5rem;
+  background: var(--amber);
+  color: var(--room);
+  line-height: 1.3;
+  pointer-events: none;
+}
+
+.brief .refusal { inset: 0.55rem 0.95rem auto auto; padding-block: 0.15rem; font-size: 0.8rem }
 
 .help { width: min(50rem, 100vw - 1.5rem); max-width: none; border: 1px solid var(--line); background: var(--surface) }
 .help header { display: flex; align-items: center; justify-content: space-between }

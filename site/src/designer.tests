@@ -110,6 +110,14 @@ test "a change that would break a limit is refused with the reason, and its fiel
   }
 }
 
+test "a refusal that comes as a field is left doesn't make the click miss" {
+  tab = open_designer(ledge)
+  (field, text) = each(("Layer 1 from", "9000000000000000"), ("Question", "más ".repeat(99)))
+  tab.type(field, text)
+  tab.click("Lock the needle")
+  expect kept(tab).setup.locks.needle and kept(tab).setup.layers == ledge.setup.layers
+}
+
 test "a title that's empty or too long is refused, and the last good one comes back" {
   tab = open_designer(ledge)
   tab.type("Title", "")
