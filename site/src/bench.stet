@@ -33,16 +33,20 @@ pub type Bench {
   claim (2 * @syringe.glitter - @syringe.syrup).abs() <= 1
   // Nothing changes a layer once the block is poured.
   claim every method { identical(@block.gelatin.layers, old @block.gelatin.layers) }
-  // Only time moves syrup or cracks. The controls don't, even one that's added later.
+  // Nothing changes which scars it was poured with, either.
+  claim every method { identical(@block.poured_scars, old @block.poured_scars) }
+  // Only time moves syrup or cracks. The controls don't, even one that's added later, though
+  // healing clears away a crack that's empty.
   claim every method except [tick] {
     @supply == old @supply
       and @syringe == old @syringe
-      and identical(@block.pockets, old @block.pockets)
       and identical(@block.vents, old @block.vents)
   }
+  claim every method except [tick, heal] { identical(@block.pockets, old @block.pockets) }
 
 pub fn Bench.new(gelatin: Gelatin, drops: Size, needle_x: NeedleX) -> Bench {
   claim result.syringe.syrup == drops and result.block.pockets.is_empty()
+  claim identical(result.block.poured_scars, gelatin.scars)
 
   supply = Cargo.mixed(drops)
   Bench { supply, syringe: supply, block: Block(gelatin), needle_x }
@@ -67,6 +71,17 @@ pub fn Bench.move_needle(edit self, x: NeedleX) {
 }
 
 pub fn Bench.jiggle(edit self) { @block.gelatin.grip.jiggle(1.0) }
+
+pub fn Bench.heal(edit self) {
+  // The needle, the hands and any shot that's under way stay as they are.
+  claim identical(self, Bench { ..old self, block: @block })
+
+  // The gelatin is as it was poured, apart from the hands on it and the cracks that hold syrup.
+  claim identical(@block.gelatin, Gelatin { ..old @block.gelatin, scars: old @block.poured_scars })
+  claim identical(@block.pockets, (old @block.pockets).filter(it => it.crack.cargo.syrup > 0))
+
+  @block.heal()
+}
 
 // Returns the drops that erupted.
 pub fn Bench.tick(edit self) -> List<Spurt> {

@@ -39,6 +39,67 @@ test "the needle only moves between shots" {
   expect bench.needle_x == 100
 }
 
+fn give_shot(edit bench: Bench) {
+  bench.shoot()
+  run(edit bench, 50.0)
+}
+
+const one_shot = Cargo { syrup: 30, glitter: 15 }
+
+test "a second shot goes where a paddle steers it after healing, and otherwise follows the first" {
+  var bench = Bench(Gelatin {}, 1200, 150)
+  expect not bench.block.can_heal()
+  give_shot(edit bench)
+  bench.paddles.right = 25
+  run(edit bench, 1.0)
+  expect bench.block.can_heal()
+
+  var unhealed = copy bench
+  give_shot(edit unhealed)
+  expect unhealed.block.vents.keys() == [152] and unhealed.block.erupted().syrup == 60
+
+  bench.heal()
+  expect not bench.block.can_heal() and bench.block.gelatin.scars.stitches().is_empty()
+  give_shot(edit bench)
+  expect bench.block.vents.keys() == [152, 256]
+    and bench.block.vents.values() == [one_shot, one_shot]
+  expect bench.syringe.syrup == 1140
+}
+
+test "a sill outlasts healing with all that it holds, and can still be made to erupt" {
+  var bench = Bench(Gelatin { layers: [Layer { left: 0.0, right: 400.0, y: 130.0 }] }, 30, 200)
+  give_shot(edit bench)
+  pooled = copy bench.block.pockets
+  bench.heal()
+  expect bench.block.pockets == pooled and bench.block.inside() == one_shot
+  expect bench.block.gelatin.scars.stitches().is_empty() and not bench.block.can_heal()
+
+  bench.paddles = Paddles { left: -100, right: -100 }
+  run(edit bench, 40.0)
+  expect bench.block.erupted() == one_shot
+}
+
+test "a crack that has emptied but not yet closed is healed too, and leaves no scar afterward" {
+  var bench = Bench(Gelatin {}, 30, 200)
+  bench.shoot()
+  while bench.block.erupted() != one_shot and bench.seconds() < 50.0 { _ = bench.tick() }
+  expect bench.block.pockets.size == 1
+  bench.heal()
+  run(edit bench, 1.0)
+  expect bench.block.pockets.is_empty() and bench.block.gelatin.scars.stitches().is_empty()
+}
+
+test "healing at every tick of a shot spills none of it" {
+  var bench = Bench(Gelatin {}, 60, 200)
+  bench.shoot()
+  for _ in 0..20 * ticks_per_second {
+    _ = bench.tick()
+    bench.heal()
+  }
+
+  expect bench.block.erupted() == one_shot and bench.syringe == one_shot
+}
+
 type Move = shoot | jiggle | paddles(Push, Push) | thumb(u8, u8) | lift_thumb | needle(NeedleX)
 
 fn make(edit bench: Bench, move: Move) {
@@ -127,5 +188,22 @@ test "however many cracks there are, syrup never jumps to or from one that has m
     make(edit bench, move)
     bench.shoot()
     for _ in 0..90 { expect_no_jump(edit bench) }
+  }
+}
+
+test "however it's handled, it can heal just when that changes something, and healing loses nothing" (
+  turns: [(Move, u8); 8],
+) {
+  set_time_limit(120s)
+  var bench = Bench(Gelatin { layers: [Layer { left: 60.0, right: 250.0, y: 110.0 }] }, 300, 200)
+  bench.shoot()
+  for (move, ticks) in turns {
+    make(edit bench, move)
+    for _ in 0..ticks { _ = bench.tick() }
+    unhealed = copy bench
+    bench.heal()
+    expect unhealed.block.can_heal() == (bench != unhealed) and not bench.block.can_heal()
+    expect bench.block.inside() == unhealed.block.inside()
+    expect bench.block.gelatin.scars.stitches().is_empty()
   }
 }

@@ -6,6 +6,7 @@ import ./fracture { Opening }
 import ./gelatin { Gelatin }
 import ./geometry { block_height, column_of, xy }
 import ./grip { tick_seconds }
+import ./scars { Scars }
 import ./watch { Watch }
 
 // A crack, and how soon it next tries to grow.
@@ -44,6 +45,8 @@ pub data Spurt { vent: Int, drop: Cargo }
 
 pub type Block {
   pub gelatin: Gelatin,
+  // The scars that came with the block, which never heal.
+  pub readonly poured_scars: Scars,
   pub readonly pockets: List<Pocket> = [],
   pub readonly vents: Map<Int, Cargo> = Map(),
   pub readonly injected: Cargo = Cargo {},
@@ -51,15 +54,16 @@ pub type Block {
   claim @injected.syrup == @pockets.sum(syrup_in) + @vents.values().sum(spill => spill.syrup)
   claim @injected.glitter == @pockets.sum(glitter_in) + @vents.values().sum(spill => spill.glitter)
   claim every pocket in @pockets { keeps_pace(pocket) }
+  claim every method { identical(@poured_scars, old @poured_scars) }
   // A crack that has just gained or lost syrup isn't stuck.
-  claim every method except [move_cracks] {
+  claim every method except [move_cracks, heal] {
     every at, before in old @pockets {
       syrup_in(@pockets[at]) == syrup_in(before) or not @pockets[at].is_stuck()
     }
   }
   // No other method, even one that's added later, takes anything out of the block or a crack.
   claim every method except [erupt] { identical(@vents, old @vents) }
-  claim every method except [erupt, move_cracks, move_crack] {
+  claim every method except [erupt, move_cracks, move_crack, heal] {
     @pockets.size >= old @pockets.size and every at, before in old @pockets {
       is_unmoved(@pockets[at], before)
         and syrup_in(@pockets[at]) >= syrup_in(before)
@@ -81,8 +85,9 @@ pub fn glitter_in(pocket: Pocket) -> Int { pocket.crack.cargo.glitter }
 
 pub fn Block.new(gelatin: Gelatin) -> Block {
   claim result.injected == Cargo {} and result.pockets.is_empty()
+  claim identical(result.gelatin, gelatin) and identical(result.poured_scars, gelatin.scars)
 
-  Block { gelatin }
+  Block { gelatin, poured_scars: gelatin.scars }
 }
 
 pub fn Block.inside(self) -> Cargo {
@@ -204,6 +209,23 @@ spec fn opens_at(crack: Crack, vent: Int) -> Bool {
 }
 
 spec fn glitter_at(vents: Map<Int, Cargo>, vent: Int) -> Int { vents.get(vent)?.glitter else 0 }
+
+// Clears away the scars that cracks have left, and the empty cracks that would leave more. A crack
+// with syrup in it stays open, or that syrup would be neither inside the block nor erupted.
+pub fn Block.heal(edit self) {
+  claim identical(@gelatin.scars, @poured_scars) and differs_only_in_scars(@gelatin, old @gelatin)
+  claim identical(@pockets, (old @pockets).filter(pocket => syrup_in(pocket) > 0))
+
+  // Not a drop or a fleck goes missing.
+  claim @inside() == old @inside() and @injected == old @injected
+
+  @gelatin.scars = @poured_scars
+  @pockets.retain(pocket => not pocket.crack.cargo.is_empty())
+}
+
+pub fn Block.can_heal(self) -> Bool {
+  @gelatin.scars != @poured_scars or @pockets.any(pocket => pocket.crack.cargo.is_empty())
+}
 
 // Moves every crack on by a tick. A needle that's pumping holds the tail of its crack open.
 pub fn Block.move_cracks(edit self, pumping_at: F64?) {

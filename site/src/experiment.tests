@@ -76,6 +76,15 @@ test "Scars is solved from the foot of one scar, and not from the others or from
   expect (outcome(:scars, bench) == :reached) == (needle_x is 112 | 118)
 }
 
+test "healing leaves Scars with just its old scars, even after a crack has crossed or followed one" {
+  var bench = start(:scars, 1, needle_x: each(40, 70, 115, 140, 245))
+  run(edit bench, 50.0)
+  poured = lay_out(:scars, :plain).block.gelatin.scars
+  expect bench.block.can_heal() == (bench.block.gelatin.scars.stitches() != poured.stitches())
+  bench.heal()
+  expect bench.block.gelatin.scars == poured and not bench.block.can_heal()
+}
+
 test "Diamonds is solved by leading a crack between the layers, and then stretching" {
   var bench = start(:diamonds, 4)
   bench.paddles.right = 80

@@ -1,4 +1,4 @@
-// The lines where cracks have closed. Gelatin never quite heals, so a later crack may follow one.
+// The lines where cracks have closed. Until the block is healed, a later crack may follow one.
 import ./geometry { Vector, distance }
 
 // A short piece of a scar.
