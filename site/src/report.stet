@@ -7,6 +7,7 @@ import ./gelatin { Gelatin }
 pub table Activity | title: Str          | detail: Str {
   waiting          | "Ready."            | "Tap Inject for one shot of syrup, or hold it for more."
   finished         | "All out."          | "The cracks have closed, but the next one may follow a scar."
+  healed           | "Healed."           | "The gelatin has knit together, so the next shot meets it unbroken."
   rising           | "Rising."           | "The light syrup splits the gelatin ahead, and the tail pinches shut."
   following        | "On an old scar."   | "The gelatin is weaker here, so the crack keeps to it."
   flattening       | "Running sideways." | "A flat crack gets little lift, and soon slows down."
@@ -49,9 +50,12 @@ pub fn report_on(block: Block) -> Report {
     if syrup_in(pocket) > 0 and is_moving and not pocket.is_stuck() { not says_stuck }
   }
 
-  at = fullest(block.pockets)
-    else return Report { activity: if block.injected.is_empty() { :waiting } else { :finished } }
+  // It speaks of a scar only while there's one, or an empty crack that's closing into one.
+  claim if block.gelatin.scars.is_empty() {
+    result.activity != :following and (result.activity != :finished or block.pockets.size > 0)
+  }
 
+  at = fullest(block.pockets) else return Report { activity: lull(block) }
   pocket = block.pockets[at]
   if has_surfaced(pocket.crack) { return Report { activity: :erupting } }
   if draining_into(block.pockets, at) is some(other) {
@@ -68,6 +72,13 @@ pub fn report_on(block: Block) -> Report {
   }
 
   Report { activity: motion(pocket.crack, block.gelatin), opening: pocket.last_step }
+}
+
+// What there is to say while no syrup is inside. Every crack leaves a scar, so if there's neither
+// after a shot, the block has been healed.
+fn lull(block: Block) -> Activity {
+  if block.injected.is_empty() { return :waiting }
+  if block.pockets.is_empty() and block.gelatin.scars.is_empty() { :healed } else { :finished }
 }
 
 // A crack that's moving is more interesting than a fuller one that's stuck.

@@ -33,6 +33,25 @@ test "a first crack rises and erupts, and a second follows its scar" {
   expect story(edit bench, 16) == [:following, :erupting, :finished]
 }
 
+test "a block that has healed says so, and its next crack follows no scar" {
+  var bench = two_shots_under([])
+  run(edit bench, 12.0)
+  bench.heal()
+  expect story(edit bench, 1) == [:healed]
+  bench.shoot()
+  expect story(edit bench, 16) == [:rising, :erupting, :finished]
+}
+
+test "a crack stops following a scar that heals ahead of it" {
+  var bench = two_shots_under([])
+  run(edit bench, 12.0)
+  bench.shoot()
+  expect story(edit bench, 3) == [:following]
+  bench.heal()
+  expect report_on(bench.block).activity == :rising
+  expect story(edit bench, 1) == [:rising] and report_on(bench.block).opening?.strength == 100_000
+}
+
 test "under a stiff layer a crack spreads and pools, unless the block is stretched" {
   var resting = two_shots_under([lid]), stretched = two_shots_under([lid])
   expect story(edit resting, 12) == [:rising, :spreading, :pooled]
@@ -200,6 +219,7 @@ fn expect_true_reports(edit bench: Bench, seconds: Int) {
     unstuck = filled.filter(pocket => not has_stayed_put(pocket.crack, recent))
     report = report_on(bench.block)
     says_stuck = report.activity is :pinned | :pooled | :stalled
+    expect report.activity != :healed
     if unstuck.is_empty() and not filled.is_empty() { expect says_stuck }
     if filled.any(pocket => is_getting_somewhere(pocket, recent)) { expect not says_stuck }
     if report.opening is some(way) and way.stress > way.strength {

@@ -21,6 +21,8 @@ fn square_of(point: Vector) -> (Int, Int) {
   )
 }
 
+pub fn Scars.is_empty(self) -> Bool { @squares.size == 0 }
+
 pub fn Scars.stitches(self) -> List<Stitch> {
   var all = List<Stitch>()
   for _, stitches in @squares { all.extend(stitches) }

@@ -52,9 +52,9 @@ pub fn describe_progress(goal: Goal, progress: Int) -> Text {
 
 // There can only be a next crack while there's syrup for one.
 pub fn describe_activity(activity: Activity, is_syringe_empty: Bool) -> Text {
-  if activity == :finished and is_syringe_empty {
-    "The cracks have closed, and the syringe is empty."
-  } else {
-    activity.detail
+  match activity {
+    :finished if is_syringe_empty => "The cracks have closed, and the syringe is empty."
+    :healed if is_syringe_empty => "The gelatin has knit together, and the syringe is empty."
+    else => activity.detail
   }
 }
