@@ -68,10 +68,11 @@ canvas.drawable { cursor: crosshair }
   background: var(--surface);
 }
 
-.actions { display: grid; grid-template-columns: 1fr auto auto; gap: 0.5rem }
-.actions button { height: 2.9rem; font-size: 1.05rem }
-.actions button:not(.primary) { padding-inline: 0.7rem; background: #3a2832; font-size: 0.95rem }
+.actions { display: flex; flex-wrap: wrap; gap: 0.4rem }
+.actions button { flex: auto; min-width: 2.75rem; height: 2.9rem; padding-inline: 0.3rem; font-size: 1.05rem }
+.actions button:not(.primary) { background: #3a2832; font-size: 0.95rem }
 .actions button:not(.primary):hover:not([aria-disabled=true]) { background: var(--line) }
+.actions .inject { flex-grow: 2.5 }
 .inject { touch-action: none; user-select: none; -webkit-user-select: none }
 .inject.pumping { box-shadow: 0 0 1.1rem var(--syrup) }
 

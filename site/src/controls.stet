@@ -22,6 +22,14 @@ pub view Controls() {
       >
         "Relax"
       </button>
+      <button
+        data-tip="Clear your scars and empty cracks"
+        data-tip-keys="H"
+        aria-disabled={not lab.bench.block.can_heal()}
+        on.click={lab.heal()}
+      >
+        "Heal"
+      </button>
     </div>
     <PaddleSlider side={:left} name="Left paddle"/>
     <PaddleSlider side={:right} name="Right paddle"/>

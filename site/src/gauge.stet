@@ -42,7 +42,11 @@ view Reading(name: Str, amount: Int?) {
 
 pub view Caption() {
   live activity = lab.report.activity
-  live detail = wording.describe_activity(@activity, lab.bench.syringe.is_empty())
+  live detail = if lab.explains_open_crack {
+    wording.open_crack_note
+  } else {
+    wording.describe_activity(@activity, lab.bench.syringe.is_empty())
+  }
 
   <p class="caption" role="status"><strong>{@activity.title}</strong>" {@detail}"</p>
 }

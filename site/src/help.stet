@@ -28,6 +28,10 @@ pub view Help(on.close) {
           <li><b>"Press on the block,"</b>" and they head for your thumb."</li>
           <li><b>"Jiggle it"</b>" to shake a stalled crack loose."</li>
           <li>
+            <b>"Heal it"</b>
+            " to clear the cracks and scars that your shots have left. A crack with syrup in it stays open."
+          </li>
+          <li>
             <b>"See the stress"</b>" by polarized light. Each band of color is a step up in it."
           </li>
         </ul>

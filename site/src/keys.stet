@@ -15,6 +15,7 @@ pub table Shortcut | label: Str                         | keys: Str {
   stretch          | "Stretch"                          | "w"
   squeeze          | "Squeeze"                          | "s"
   rest             | "Let the paddles rest"             | "x"
+  heal             | "Heal"                             | "h"
   polarize         | "See the stress"                   | "p"
   fresh_block      | "Fresh block"                      | "n"
 }
@@ -35,6 +36,7 @@ pub fn press(event: KeyEvent) {
     :jiggle => lab.jiggle()
     _ if event.repeat => return
     :inject => hands.hold_plunger(event)
+    :heal => lab.heal()
     :polarize => stage.toggle_stress()
     :fresh_block => notebook.begin(lab.lesson)
   }

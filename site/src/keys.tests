@@ -88,6 +88,7 @@ test "no shortcut takes the focus from the control that has it, even by emptying
   (experiment, control) = each(
     ("Shake", "Inject"),
     ("Shake", "Jiggle"),
+    ("Shake", "Heal"),
     ("Steer", "Relax"),
     ("Steer", "Left paddle"),
     ("Steer", "Right paddle"),

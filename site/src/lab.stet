@@ -29,6 +29,7 @@ pub fn set_up(chosen: Lesson, recipe: Recipe) {
   @bench = chosen.pour(recipe)
   @spray = Spray()
   @report = report_on(@bench.block)
+  explain_open_crack.stop()
 }
 
 // Gives a fresh bench for free play the two shots that the page opens with.
@@ -91,6 +92,22 @@ pub fn jiggle() {
   @bench.jiggle()
   sound.wobble()
 }
+
+pub fn heal() {
+  if not @bench.block.can_heal() { return }
+  @bench.heal()
+  @report = report_on(@bench.block)
+  if not @bench.block.pockets.is_empty() { explain_open_crack() }
+}
+
+// For a few seconds, the caption says why a crack has outlasted healing.
+action explain_open_crack() {
+  restart if running
+
+  await sleep(4s)
+}
+
+pub live explains_open_crack = explain_open_crack.running and not @bench.block.inside().is_empty()
 
 pub fn push_of(side: Side) -> Int {
   if side == :left { @bench.paddles.left } else { @bench.paddles.right }

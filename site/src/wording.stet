@@ -50,6 +50,8 @@ pub fn describe_progress(goal: Goal, progress: Int) -> Text {
   }
 }
 
+pub const open_crack_note: Text = "A crack can’t heal while there’s syrup in it."
+
 // There can only be a next crack while there's syrup for one.
 pub fn describe_activity(activity: Activity, is_syringe_empty: Bool) -> Text {
   match activity {

@@ -1,0 +1,130 @@
+// Healing, as it's done on the page.
+import test_tabs { BrowserTab, css, open_blank_tab, role, wait }
+import ./page { caption, color_at, ledger, open_lab, settings, shows_syrup }
+
+with test_tabs
+
+fn give_shot(tab: BrowserTab) {
+  tab.click("Inject")
+  wait(50s)
+}
+
+// Whether there's a mound at a place on top, which is in millimeters from the block's left side.
+fn shows_mound(tab: BrowserTab, x: F64) -> Bool { shows_syrup(tab, 60.0 + x, 60.0) }
+
+// Whether a line that's upright at `x` stands out from the gelatin on both sides, in the view that
+// the page has. This looks low down, where a crack has hardly left the needle's line.
+fn shows_scar(tab: BrowserTab, x: F64) -> Bool {
+  redness = [-4.0, -0.6, 0.0, 0.6, 4.0].map(offset => {
+    color = color_at(tab, 60.0 + x + offset, 285.0)
+    color.r - color.g
+  })
+
+  redness[1..4].any(it => it > max(redness[0], redness[4]) + 15)
+}
+
+fn shows_scar_in_each_view(tab: BrowserTab, x: F64) -> List<Bool> {
+  List.filled_by(2, _ => {
+    tab.click("See the stress")
+    wait(500ms)
+    shows_scar(tab, x)
+  })
+}
+
+// A plain block that has had one shot, and then had its right paddle pushed in a little.
+fn open_after_one_shot() -> BrowserTab {
+  tab = open_lab()
+  tab.click("Plain")
+  expect tab.is_disabled("Heal")
+  give_shot(tab)
+  expect shows_mound(tab, 152.0) and not tab.is_disabled("Heal")
+  tab.type("Right paddle", "25")
+  wait(1s)
+  expect shows_scar_in_each_view(tab, 150.0) == [true, true]
+  expect caption(tab) == "All out. The cracks have closed, but the next one may follow a scar."
+  tab
+}
+
+test "Heal clears a scar and nothing else, so that a second shot leaves a mound of its own" {
+  set_time_limit(120s)
+  tab = open_after_one_shot()
+  tab.click("Heal")
+  expect caption(tab)
+    == "Healed. The gelatin has knit together, so the next shot meets it unbroken."
+  expect tab.is_disabled("Heal") and shows_scar_in_each_view(tab, 150.0) == [false, false]
+  expect shows_mound(tab, 152.0) and settings(tab) == ["at rest", "25% in", "15.0 cm"]
+
+  give_shot(tab)
+  expect [152.0, 204.0, 256.0].map(x => shows_mound(tab, x)) == [true, false, true]
+  expect ledger(tab, "syrup") == ["60", "0", "60"] and ledger(tab, "glitter") == ["30", "0", "30"]
+  expect tab.is_visible("1140 in the syringe")
+}
+
+test "without healing, the second shot comes out where the first did" {
+  set_time_limit(120s)
+  tab = open_after_one_shot()
+  give_shot(tab)
+  expect shows_mound(tab, 152.0) and not shows_mound(tab, 256.0)
+  expect ledger(tab, "syrup") == ["60", "0", "60"]
+}
+
+const lid_caption = "Pooled. More syrup feeds a sill, and a hard stretch can break its roof."
+
+test "a sill stays open and counted when its scar heals, and the caption says why for a while" {
+  set_time_limit(120s)
+  tab = open_lab()
+  tab.click("Lid")
+  tab.click("Inject")
+  wait(15s)
+  expect caption(tab) == lid_caption and shows_scar(tab, 200.0)
+  tab.press("h")
+  wait(3s)
+  expect caption(tab) == "Pooled. A crack can’t heal while there’s syrup in it."
+  expect shows_syrup(tab, 260.0, 147.0) and not shows_scar(tab, 200.0)
+  expect ledger(tab, "syrup") == ["30", "30", "0"] and ledger(tab, "glitter") == ["15", "15", "0"]
+
+  // There's nothing left that would heal, so H does nothing.
+  wait(2s)
+  tab.press("h")
+  expect tab.is_disabled("Heal") and caption(tab) == lid_caption
+}
+
+test "a fresh block's crack isn't said to have outlasted the last block's healing" {
+  tab = open_lab()
+  tab.click("Inject")
+  wait(3s)
+  tab.press("h")
+  expect caption(tab) == "Rising. A crack can’t heal while there’s syrup in it."
+  tab.click("Fresh block")
+  tab.click("Inject")
+  wait(1s)
+  expect caption(tab).starts_with("Rising. The light syrup")
+}
+
+test "the help says what Heal does" {
+  tab = open_lab()
+  tab.click("How it works")
+  expect tab.has_text(role(:dialog), "Heal it to clear the cracks and scars")
+}
+
+test "the four buttons fit their panel at any width, and can be read and tapped" {
+  set_time_limit(120s)
+  tab = open_blank_tab()
+  tab.add_touch_screen()
+  tab.resize(each(320, 390, 1280), 800)
+  tab.visit("/")
+  tab.set_frame_rate(4)
+  expect not tab.overflows_horizontally(css("html"))
+  expect not tab.overflows_horizontally(css(".controls"))
+  for name in ["Inject", "Jiggle", "Relax", "Heal"] {
+    box = tab.bounding_box(name)
+    expect box.width >= 44.0 and box.height >= 44.0 and not tab.overflows_horizontally(name)
+  }
+
+  tab.type("Left paddle", "50")
+  for name in ["Inject", "Jiggle", "Relax"] { tab.tap(name) }
+  wait(30s)
+  expect ledger(tab, "syrup") == ["90", "0", "90"] and settings(tab)[0] == "at rest"
+  tab.tap("Heal")
+  expect tab.is_visible("Healed.")
+}
