@@ -1,6 +1,11 @@
 // Healing, as it's done on the page.
 import test_tabs { BrowserTab, css, open_blank_tab, role, wait }
-import ./page { caption, color_at, ledger, open_lab, settings, shows_syrup }
+import ./design { Aim, Design, Locks, Setup, changed, first_design }
+import ./page {
+  brief, caption, color_at, give_shots, goal_text, ledger, open_lab, point_at, settings,
+  shows_syrup, shows_thumb, ticked_tabs,
+}
+import ./studio { kept, open_designer }
 
 with test_tabs
 
@@ -66,6 +71,108 @@ test "without healing, the second shot comes out where the first did" {
   give_shot(tab)
   expect shows_mound(tab, 152.0) and not shows_mound(tab, 256.0)
   expect ledger(tab, "syrup") == ["60", "0", "60"]
+}
+
+test "Steer is solved after healing a miss, and stays solved after healing again" {
+  set_time_limit(120s)
+  tab = open_lab()
+  tab.click("Steer")
+  give_shot(tab)
+  expect goal_text(tab) == ["Flecks between flags: 0 (goal 15)"]
+  tab.press("h")
+  tab.type("Right paddle", "40")
+  wait(1s)
+  give_shot(tab)
+  expect tab.is_visible("Solved.") and not tab.is_disabled("Heal")
+
+  tab.press("h")
+  wait(1s)
+  expect tab.is_disabled("Heal") and goal_text(tab) == ["Flecks between flags: 15 (goal 15)"]
+  expect tab.is_visible("Solved.") and ticked_tabs(tab) == ["Steer (solved)"]
+}
+
+test "in Scars, a shot's own scar heals, and the four old ones are still there to follow" {
+  set_time_limit(120s)
+  tab = open_lab()
+  tab.click("Scars")
+  feet = [40.0, 70.0, 115.0, 165.0, 360.0]
+  expect tab.is_disabled("Heal")
+  tab.type("Needle", "40")
+  give_shot(tab)
+  expect shows_mound(tab, 42.0) and feet.all(x => shows_scar(tab, x))
+  tab.click("Heal")
+  wait(500ms)
+  expect feet.map(x => shows_scar(tab, x)) == [false, true, true, true, true]
+  expect tab.is_disabled("Heal")
+
+  tab.type("Needle", "115")
+  give_shot(tab)
+  expect shows_mound(tab, 245.0) and ticked_tabs(tab) == ["Scars (solved)"]
+}
+
+const all_locked: Design = changed(first_design, it => it.setup = Setup {
+  layers: [],
+  drops: 60,
+  needle_x: 150,
+  locks: Locks { paddles: true, thumb: true, needle: true },
+  aim: Aim { flecks: 30, from: 140, to: 160 },
+})
+
+test "a design heals with every tool locked and its syringe empty, but not while it's designed" {
+  set_time_limit(120s)
+  tab = open_designer(all_locked)
+  tab.press("h")
+  expect tab.is_visible("Designing.") and not tab.is_visible("Heal") and kept(tab) == all_locked
+  tab.press_in("Title", "end")
+  tab.press("h")
+  expect tab.value("Title") == "My blockh"
+
+  tab.click("Try it")
+  give_shot(tab)
+  tab.click("Heal")
+  wait(500ms)
+  expect tab.is_disabled("Heal") and goal_text(tab) == ["Flecks between flags: 15 (goal 30)"]
+  point_at(tab, 210.0, 327.0)
+  tab.pointer_down()
+  point_at(tab, 250.0, 327.0)
+  tab.pointer_up()
+  expect tab.is_disabled("Needle") and tab.value("Needle") == "150"
+
+  give_shot(tab)
+  expect goal_text(tab) == ["Flecks between flags: 30 (goal 30)"] and shows_scar(tab, 150.0)
+  tab.click("Heal")
+  wait(500ms)
+  expect caption(tab) == "Healed. The gelatin has knit together, and the syringe is empty."
+  expect not shows_scar(tab, 150.0) and ticked_tabs(tab) == ["Steer (solved)", "My block (solved)"]
+}
+
+test "a lost goal stays lost after healing, and a sill that has drained keeps its record" {
+  set_time_limit(120s)
+  tab = open_lab()
+  tab.click("Sill")
+  tab.type("Needle", "165")
+  give_shots(tab, 8)
+  wait(50s)
+  (verdict, record) = (brief(tab), goal_text(tab))
+  expect verdict.starts_with("The syrup escaped") and record != ["Longest sill: 0 cm (goal 20)"]
+  tab.click("Heal")
+  wait(1s)
+  expect tab.is_visible("Healed.") and brief(tab) == verdict and goal_text(tab) == record
+}
+
+test "H takes neither the thumb nor the plunger out of a hand" {
+  set_time_limit(120s)
+  tab = open_lab()
+  tab.click("Inject")
+  wait(15s)
+  point_at(tab, 140.0, 220.0)
+  tab.pointer_down()
+  tab.key_down("i")
+  wait(500ms)
+  tab.press("h")
+  expect tab.is_disabled("Heal")
+  wait(1.5s)
+  expect shows_thumb(tab, 140.0, 220.0) and ledger(tab, "syrup")[0] == "90"
 }
 
 const lid_caption = "Pooled. More syrup feeds a sill, and a hard stretch can break its roof."

@@ -76,6 +76,20 @@ test "Scars is solved from the foot of one scar, and not from the others or from
   expect (outcome(:scars, bench) == :reached) == (needle_x is 112 | 118)
 }
 
+test "after a miss has healed, the next shot comes out between the flags of Steer or Scars" {
+  (experiment, push, needle_x, vents) =
+    each((Experiment.steer, 40, 150, [152, 311]), (Experiment.scars, 0, 115, [42, 245]))
+  var bench = start(experiment, 1)
+  run(edit bench, 50.0)
+  bench.heal()
+  bench.paddles.right = push
+  bench.move_needle(needle_x)
+  run(edit bench, 1.0)
+  bench.shoot()
+  run(edit bench, 50.0)
+  expect bench.block.vents.keys() == vents and outcome(experiment, bench) == :reached
+}
+
 test "healing leaves Scars with just its old scars, even after a crack has crossed or followed one" {
   var bench = start(:scars, 1, needle_x: each(40, 70, 115, 140, 245))
   run(edit bench, 50.0)

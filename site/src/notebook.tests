@@ -1,11 +1,10 @@
-import test_tabs { BrowserTab, css, wait }
+import test_tabs { css, wait }
 import ./page {
-  brief, caption, color_at, give_shots, ledger, open_lab, point_at, settings, shows_syrup,
+  brief, caption, color_at, give_shots, goal_text, ledger, open_lab, point_at, settings,
+  shows_syrup,
 }
 
 with test_tabs
-
-fn goal_text(tab: BrowserTab) -> List<Text> { tab.texts(css(".goal span")) }
 
 test "a miss scores nothing, a hit solves the experiment, and that's remembered" {
   tab = open_lab()

@@ -45,6 +45,8 @@ pub fn brief(tab: BrowserTab) -> Text { tab.texts(css(".brief > p")).join("") }
 
 pub fn caption(tab: BrowserTab) -> Text { tab.texts(css(".caption")).join("") }
 
+pub fn goal_text(tab: BrowserTab) -> List<Text> { tab.texts(css(".goal span")) }
+
 pub fn ticked_tabs(tab: BrowserTab) -> List<Text> { tab.texts(css("[role=tab]:has(.solved)")) }
 
 pub fn settings(tab: BrowserTab) -> List<Text> { tab.texts(css(".setting")) }
