@@ -82,3 +82,16 @@ pub fn Goal.outcome(self, bench: Bench) -> Outcome {
 
   if is_hopeless { :out_of_reach } else { :open }
 }
+
+// Healing neither wins nor loses a goal to spill glitter, and costs it no fleck.
+pub proof fn healing_keeps_a_spill(bench: Bench, flecks: Int, target: Target) {
+  spec goal = Goal.spill(flecks, target)
+  claim goal.progress(healed(bench).block) == goal.progress(bench.block)
+  claim goal.outcome(healed(bench)) == goal.outcome(bench)
+}
+
+spec fn healed(bench: Bench) -> Bench {
+  var later = bench
+  later.heal()
+  later
+}

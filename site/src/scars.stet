@@ -21,9 +21,15 @@ fn square_of(point: Vector) -> (Int, Int) {
   )
 }
 
-pub fn Scars.is_empty(self) -> Bool { @squares.size == 0 }
+pub fn Scars.is_empty(self) -> Bool {
+  claim result == @stitches().is_empty()
+
+  @squares.all((_, stitches) => stitches.is_empty())
+}
 
 pub fn Scars.stitches(self) -> List<Stitch> {
+  claim result.size == @squares.values().sum(stitches => stitches.size)
+
   var all = List<Stitch>()
   for _, stitches in @squares { all.extend(stitches) }
   all
