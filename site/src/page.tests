@@ -1,6 +1,6 @@
 // Helpers for page tests. Places are in the picture's millimeters, where the block's bottom left
 // corner is at (60, 304).
-import test_tabs { BrowserTab, TestColor, css, open_tab }
+import test_tabs { BrowserTab, TestColor, css, open_blank_tab, open_tab }
 import ./geometry { xy }
 
 // Opens the page, and clears away the crack that it starts with.
@@ -10,6 +10,19 @@ pub fn open_lab() -> BrowserTab {
   tab.click("Fresh block")
   tab
 }
+
+// Opens the page on a touch screen, with the crack that it starts with.
+pub fn open_touch_screen(width: Int, height: Int) -> BrowserTab {
+  tab = open_blank_tab()
+  tab.add_touch_screen()
+  tab.resize(width, height)
+  tab.visit("/")
+  tab.set_frame_rate(4)
+  tab
+}
+
+// How far down the page has been scrolled, in pixels.
+pub fn scrolled(tab: BrowserTab) -> F64 { -tab.bounding_box(css("html")).y }
 
 pub fn pixels(tab: BrowserTab, millimeters: F64) -> F64 {
   millimeters * tab.bounding_box(css("canvas")).width / 520.0

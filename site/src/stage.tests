@@ -1,0 +1,64 @@
+// How the picture sits on a touch screen, where a finger on it doesn't scroll the page.
+import test_tabs { BrowserTab, css, wait }
+import ./geometry { Vector, xy }
+import ./page { open_touch_screen, pixels, scrolled, settings, shows_thumb }
+
+with test_tabs
+
+// Swipes straight up or down. The places are in the window's pixels.
+fn swipe(tab: BrowserTab, x: F64, from: F64, to: F64) {
+  top = scrolled(tab)
+  tab.finger_down(css("html"), x, top + from)
+  tab.finger_move(css("html"), x, top + to)
+  tab.finger_up()
+}
+
+// Scrolls the middle of the picture as near to the middle of the window as it will go.
+fn center_picture(tab: BrowserTab, height: F64) {
+  picture = tab.bounding_box(css("canvas"))
+  tab.scroll_by(css("html"), 0.0, picture.y + (picture.height - height) / 2.0)
+}
+
+fn is_in_view(tab: BrowserTab, target: Str, height: F64) -> Bool {
+  box = tab.bounding_box(target)
+  box.y >= 0.0 and box.y + box.height <= height
+}
+
+test "on a phone held sideways the whole picture shows, and swipes reach the top and the bottom" {
+  set_time_limit(120s)
+  (width, height) = each((800, 360), (667, 375), (568, 320))
+  tab = open_touch_screen(width, height)
+  tab.tap(each("Free play", "Sill", "My block"))
+  tall = F64(height)
+  center_picture(tab, tall)
+  expect is_in_view(tab, css("canvas"), tall) and not tab.overflows_horizontally(css("html"))
+
+  for _ in 0..4 { swipe(tab, 40.0, 20.0, tall - 20.0) }
+  expect is_in_view(tab, css("[role=tablist]"), tall)
+  for _ in 0..6 { swipe(tab, F64(width) - 40.0, tall - 20.0, 20.0) }
+  expect is_in_view(tab, css(".panel > section:last-child"), tall)
+}
+
+// Leaves the finger down. The places are in the picture's millimeters.
+fn slide_finger(tab: BrowserTab, from: Vector, to: Vector) {
+  tab.finger_down(css("canvas"), pixels(tab, from.x), pixels(tab, from.y))
+  tab.finger_move(css("canvas"), pixels(tab, to.x), pixels(tab, to.y))
+}
+
+test "on a phone held sideways a finger works the thumb, a paddle and the needle without scrolling" {
+  set_time_limit(120s)
+  (width, height) = each((800, 360), (667, 375), (568, 320))
+  tab = open_touch_screen(width, height)
+  tab.tap("Fresh block")
+  center_picture(tab, F64(height))
+  before = scrolled(tab)
+  slide_finger(tab, xy(240.0, 280.0), xy(240.0, 200.0))
+  wait(500ms)
+  expect shows_thumb(tab, 240.0, 200.0)
+  tab.finger_up()
+  slide_finger(tab, xy(40.0, 250.0), xy(53.0, 150.0))
+  tab.finger_up()
+  slide_finger(tab, xy(210.0, 327.0), xy(5.0, 250.0))
+  tab.finger_up()
+  expect settings(tab) == ["50% in", "at rest", "2.0 cm"] and scrolled(tab) == before
+}
