@@ -62,3 +62,53 @@ test "on a phone held sideways a finger works the thumb, a paddle and the needle
   tab.finger_up()
   expect settings(tab) == ["50% in", "at rest", "2.0 cm"] and scrolled(tab) == before
 }
+
+// A strip along one edge of the window, and a place in it that's 20 pixels from that edge.
+data Strip { across: F64, place: Vector }
+
+fn widest_strip(tab: BrowserTab, width: F64, height: F64) -> Strip {
+  picture = tab.bounding_box(css("canvas"))
+  strips = [
+    Strip { across: picture.x, place: xy(20.0, 20.0) },
+    Strip { across: width - picture.x - picture.width, place: xy(width - 20.0, 20.0) },
+    Strip { across: picture.y, place: xy(width / 2.0, 20.0) },
+    Strip { across: height - picture.y - picture.height, place: xy(width / 2.0, height - 20.0) },
+  ]
+
+  strips.max_by(strip => strip.across) else panic("no strips")
+}
+
+// The strips are at their narrowest when the picture is in the middle of the window.
+fn expect_room_to_scroll(tab: BrowserTab, width: Int, height: Int) {
+  (wide, tall) = (F64(width), F64(height))
+  tab.resize(width, height)
+  center_picture(tab, tall)
+  expect is_in_view(tab, css("canvas"), tall) and not tab.overflows_horizontally(css("html"))
+  strip = widest_strip(tab, wide, tall)
+  expect strip.across >= 40.0
+
+  // A window that's tall enough shows the picture with no scrolling at all.
+  before = scrolled(tab)
+  if before == 0.0 { return }
+  swipe(tab, strip.place.x, strip.place.y, tall / 2.0)
+  expect scrolled(tab) != before
+}
+
+test "in a window of any shape the whole picture fits, and leaves a strip that a swipe scrolls" {
+  set_time_limit(120s)
+  width = each(320, 600, 832, 844, 1280)
+  tab = open_touch_screen(width, 800)
+  tab.tap(each("Free play", "My block"))
+  for height in 240..=640 by 50 { expect_room_to_scroll(tab, width, height) }
+}
+
+test "on an upright phone or in a large window, the picture takes all the width that's free" {
+  (width, height, expected) = each(
+    (320, 480, 301.0),
+    (390, 800, 371.0),
+    (768, 1024, 749.0),
+    (1280, 800, 896.0),
+    (1920, 950, 1149.0),
+  )
+  expect open_touch_screen(width, height).bounding_box(css("canvas")).width.round() == expected
+}
