@@ -43,7 +43,16 @@ canvas {
   user-select: none;
 }
 
-.stage { position: relative }
+/* A finger on the picture doesn't scroll the page. So the picture always fits the window's height,
+   and leaves 3rem to swipe on, either above or below it or else at each side. */
+.stage {
+  --with-room-above: calc((100svh - 6rem) * 520 / 372);
+  --with-room-beside: min(100vw - 6rem, (100svh - 2rem) * 520 / 372);
+  position: relative;
+  width: min(100%, max(var(--with-room-above), var(--with-room-beside)));
+  margin-inline: auto;
+}
+
 .toolbar { position: absolute; inset: 0.6rem auto auto 0.6rem; display: flex; gap: 0.4rem }
 .toolbar button { border: 1px solid var(--line); background: rgb(25 15 24 / 0.7) }
 .toolbar [aria-pressed=true] { border-color: var(--amber); color: var(--amber) }
