@@ -1,6 +1,6 @@
 import test_tabs { BrowserTab, css, open_tab, wait }
 import ./design { Draft, changed, first_design, ledge, stack_of }
-import ./page { brief, ledger, ticked_tabs }
+import ./page { brief, ledger, scrolled, ticked_tabs }
 import ./studio { kept, open_designer }
 
 with test_tabs
@@ -141,6 +141,39 @@ test "a seventh layer is refused until one is removed" {
   tab.press("enter")
   expect reasons(tab).is_empty()
   expect kept(tab).setup.layers.map(slab => slab.y) == [30, 80, 105, 130, 155, 180]
+}
+
+// Presses a control twice in one place, whatever has moved there by the second press.
+fn press_twice(tab: BrowserTab, control: Str, by_touch: Bool) {
+  if not by_touch { return tab.double_click(control) }
+  tab.hover(control)
+  box = tab.bounding_box(control)
+  for _ in 0..2 {
+    tab.finger_down(css("html"), box.x + box.width / 2.0, scrolled(tab) + box.y + box.height / 2.0)
+    tab.finger_up()
+    wait(100ms)
+  }
+}
+
+fn heights(tab: BrowserTab) -> List<Int> { kept(tab).setup.layers.map(slab => slab.y) }
+
+test "a double click or tap on a bin removes one layer, and a later click removes another" {
+  set_time_limit(120s)
+  tab = open_designer(first_design)
+  for _ in 0..3 { tab.click("Add a layer") }
+  before = kept(tab)
+  expect heights(tab) == [120, 180, 60]
+  press_twice(tab, "Remove layer 1", each(false, true))
+  expect kept(tab) == changed(before, it => _ = it.setup.layers.remove(0))
+  if each(false, true) {
+    tab.reload()
+    tab.click("My block")
+  }
+
+  expect ["Layer 1 up", "Layer 2 up"].map(it => tab.value(it)) == ["18.0", "6.0"]
+  wait(1s)
+  tab.click("Remove layer 1")
+  expect heights(tab) == [60]
 }
 
 test "the arrow keys move a whole layer, or one end of it, by halves" {
