@@ -1,6 +1,6 @@
 import test_tabs { BrowserTab, css, open_tab, wait }
 import ./design { Draft, changed, first_design, ledge, stack_of }
-import ./page { brief, ledger, scrolled, ticked_tabs }
+import ./page { brief, ledger, pixels, scrolled, ticked_tabs }
 import ./studio { kept, open_designer }
 
 with test_tabs
@@ -174,6 +174,52 @@ test "a double click or tap on a bin removes one layer, and a later click remove
   wait(1s)
   tab.click("Remove layer 1")
   expect heights(tab) == [60]
+}
+
+// What comes under the pointer depends on the row, the window and how far the page is scrolled. It
+// may be another bin, "Add a layer", a field, a lock or the picture.
+test "wherever a bin is, a double press removes its layer and does nothing else" {
+  set_time_limit(120s)
+  tab = open_designer(changed(ledge, it => it.setup.layers = stack_of(6)))
+  (width, height) = each((1280, 800), (390, 800), (568, 320))
+  tab.resize(width, height)
+  by_touch = each(false, true)
+  from_top = each(0.0, F64(height) - 40.0)
+  for at in [5, 0, 2, 2, 0, 0] {
+    bin = "Remove layer {at + 1}"
+    tab.scroll_by(css("html"), 0.0, tab.bounding_box(bin).y - from_top)
+    before = kept(tab)
+    press_twice(tab, bin, by_touch)
+    expect kept(tab) == changed(before, it => _ = it.setup.layers.remove(at))
+    expect tab.is_focused("Add a layer") and reasons(tab).is_empty()
+    wait(1s)
+  }
+}
+
+test "the second half of a double tap on a bin doesn't drag a layer that has come under it" {
+  design = changed(ledge, it => it.setup.layers = stack_of(6))
+  tab = open_designer(design)
+  tab.resize(320, 600)
+  tab.scroll_by(css("html"), 0.0, tab.bounding_box("Remove layer 6").y - 300.0)
+  bin = tab.bounding_box("Remove layer 6")
+  tab.finger_down("Remove layer 6", 1.0, 1.0)
+  tab.finger_up()
+
+  // The highest layer that is left is 174 mm down the picture.
+  layer_y = pixels(tab, 174.0)
+  tab.scroll_by(css("html"), 0.0, tab.bounding_box(css("canvas")).y + layer_y - bin.y)
+  x = bin.x - tab.bounding_box(css("canvas")).x
+  tab.finger_down(css("canvas"), x, layer_y)
+  tab.finger_move(css("canvas"), x, layer_y - 20.0)
+  tab.finger_up()
+  expect kept(tab).setup.layers == stack_of(5)
+}
+
+test "separate clicks on a bin remove a layer each, however quick, and so do keys" {
+  tab = open_designer(changed(ledge, it => it.setup.layers = stack_of(6)))
+  for _ in 0..2 { tab.click("Remove layer 1") }
+  for _ in 0..2 { tab.press_in("Remove layer 1", "enter") }
+  expect heights(tab) == [130, 155]
 }
 
 test "the arrow keys move a whole layer, or one end of it, by halves" {
