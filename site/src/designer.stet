@@ -1,5 +1,6 @@
 // The panel for designing "My block". It can make every change, by keyboard alone.
 import icons { Icon }
+import ./bin_button { BinButton }
 import ./cargo { Cargo }
 import ./change { Change, new_aim }
 import ./design { Aim, Slab, place_step }
@@ -121,16 +122,7 @@ view LayerRow(at: Int, slab: Slab) {
     <Place name="{@name} from" place={slab.left} on.set={move_to(Slab { ..slab, left: value })}/>
     <Place name="{@name} to" place={slab.right} on.set={move_to(Slab { ..slab, right: value })}/>
     <Place name="{@name} up" place={slab.y} on.set={move_to(Slab { ..slab, y: value })}/>
-    <button
-      class="ghost icon small"
-      aria-label="Remove layer {at + 1}"
-      on.click={
-        studio.revise(:remove_layer(at))
-        Window.focus("add-layer")
-      }
-    >
-      <Icon name={icons.trash_2}/>
-    </button>
+    <BinButton at={at}/>
   </div>
 }
 

@@ -209,10 +209,12 @@ test "the second half of a double tap on a bin doesn't drag a layer that has com
   layer_y = pixels(tab, 174.0)
   tab.scroll_by(css("html"), 0.0, tab.bounding_box(css("canvas")).y + layer_y - bin.y)
   x = bin.x - tab.bounding_box(css("canvas")).x
+  is_later = each(false, true)
+  if is_later { wait(1s) }
   tab.finger_down(css("canvas"), x, layer_y)
   tab.finger_move(css("canvas"), x, layer_y - 20.0)
   tab.finger_up()
-  expect kept(tab).setup.layers == stack_of(5)
+  expect heights(tab) == [30, 55, 80, 105, if is_later { 165 } else { 130 }]
 }
 
 test "separate clicks on a bin remove a layer each, however quick, and so do keys" {
