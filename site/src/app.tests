@@ -1,6 +1,6 @@
-import test_tabs { BrowserTab, TestColor, css, open_blank_tab, open_tab, wait }
+import test_tabs { BrowserTab, TestColor, becomes_true, css, open_blank_tab, open_tab, wait }
 import ./geometry { Vector, xy }
-import ./page { color_at, ledger, open_lab, point_at, shows_syrup }
+import ./page { color_at, give_shots, ledger, open_lab, point_at, shows_syrup }
 
 with test_tabs
 
@@ -125,6 +125,40 @@ test "the caption and the gauge say that a thumb has pinned a crack, until it li
   tab.pointer_up()
   wait(1s)
   expect tab.is_visible("Rising.") and tab.is_visible("it grows")
+}
+
+test "a tip that stops in a stiff layer isn't breaking through, while the sill's other end spreads" {
+  set_time_limit(120s)
+  tab = open_lab()
+  tab.click("Layer cake")
+  for _ in 0..10 { tab.press("d") }
+  tab.type("Needle", "380")
+  wait(2s)
+  give_shots(tab, 3)
+  wait(4.5s)
+  for _ in 0..5 {
+    expect tab.is_visible("Spreading.") and tab.texts(css(".reading b"))[1] == "32"
+    wait(250ms)
+  }
+
+  wait(1.25s)
+  expect tab.is_visible("Pooled.") and ledger(tab, "syrup") == ["90", "90", "0"]
+}
+
+test "a stretch breaks a sill through its lid, beside a stress that beats the lid's strength" {
+  set_time_limit(120s)
+  tab = open_lab()
+  tab.click("Lid")
+  give_shots(tab, 2)
+  wait(20s)
+  expect tab.is_visible("Pooled.")
+  for _ in 0..5 { tab.press("w") }
+  expect becomes_true(1s, () => tab.is_visible("Breaking through!"))
+  [stress, strength] =
+    tab.texts(css(".reading b")).filter_map(it => it.to_int()) else panic("no reading")
+  expect stress > 160 and strength == 160
+  wait(20s)
+  expect ledger(tab, "syrup") == ["60", "0", "60"] and tab.is_visible("Solved.")
 }
 
 test "polarized light shows a resting block as dim, and a squeezed one in color" {
