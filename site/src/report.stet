@@ -50,6 +50,14 @@ pub fn report_on(block: Block) -> Report {
     if syrup_in(pocket) > 0 and is_moving and not pocket.is_stuck() { not says_stuck }
   }
 
+  // It only says "Breaking through!" beside a step into stiff gelatin, whose stress beats 160 even
+  // once the gauge has rounded it.
+  claim if result.activity == :piercing {
+    result.opening is some(way)
+      and way.stress >= 160_500
+      and block.gelatin.material_at(way.to) == :stiff
+  }
+
   // It speaks of a scar only while there's one, or an empty crack that's closing into one.
   claim if block.gelatin.scars.is_empty() {
     result.activity != :following and (result.activity != :finished or block.pockets.size > 0)

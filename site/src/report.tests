@@ -238,6 +238,14 @@ test "wherever a thumb presses along a layer, a stuck sill is never said to be m
 data Turn { needle_x: NeedleX, shots: Shots, thumb: (u8, u8)?, paddles: Paddles?, jiggles: Bool }
 type Shots = Int where 0 <= it <= 3
 
+fn take_turn(edit bench: Bench, turn: Turn) {
+  bench.move_needle(turn.needle_x)
+  for _ in 0..turn.shots { bench.shoot() }
+  bench.thumb = turn.thumb.map(((x, y)) => xy(F64(x) * 400.0, F64(y) * 240.0) / 255.0)
+  bench.paddles = turn.paddles else Paddles {}
+  if turn.jiggles { bench.jiggle() }
+}
+
 test "however it's handled, the report says that cracks are stuck just when they are" (
   recipe: Recipe,
   turns: [Turn; 3],
@@ -245,11 +253,52 @@ test "however it's handled, the report says that cracks are stuck just when they
   set_time_limit(120s)
   var bench = lay_out(:free_play, recipe)
   for turn in turns {
-    bench.move_needle(turn.needle_x)
-    for _ in 0..turn.shots { bench.shoot() }
-    bench.thumb = turn.thumb.map(((x, y)) => xy(F64(x) * 400.0, F64(y) * 240.0) / 255.0)
-    bench.paddles = turn.paddles else Paddles {}
-    if turn.jiggles { bench.jiggle() }
+    take_turn(edit bench, turn)
     expect_true_reports(edit bench, 12)
   }
 }
+
+fn ends_in(block: Block) -> List<Vector> {
+  block.pockets.flat_map(pocket => End.all.map(end => pocket.crack.point(end)))
+}
+
+// Runs the bench, and checks that each report's caption and figures are of one tip. `reached` is a
+// plain record of the places that ends have lately come to, and when. The page shows a report for
+// 12 ticks, so a place is dropped that much before its half second is up.
+fn expect_true_tips(edit bench: Bench, edit reached: List<(Vector, Int)>, seconds: Int) {
+  for _ in 0..seconds * ticks_per_second {
+    before = ends_in(bench.block)
+    _ = bench.tick()
+    gelatin = bench.block.gelatin
+    for point in ends_in(bench.block) {
+      if not before.has(point) { reached.push((point, bench.ticks)) }
+    }
+
+    reached.retain(((_, tick)) => bench.ticks + 12 - tick <= ticks_per_second / 2)
+    report = report_on(bench.block)
+    material = report.opening.map(way => gelatin.material_at(way.to))
+    if report.activity is :rising | :flattening | :following { expect material != some(:seam) }
+    if report.activity == :piercing {
+      way = report.opening else panic("no reading")
+      expect material == some(:stiff) and way.stress >= 160_500
+      expect reached.any(((point, _)) => point == way.to)
+    }
+  }
+}
+
+test "however it's handled, only a tip that's splitting a stiff layer is said to break through" (
+  recipe: Recipe,
+  turns: [Turn; 3],
+  stretch: Stretch,
+) {
+  set_time_limit(120s)
+  var bench = lay_out(:free_play, recipe), reached = List<(Vector, Int)>()
+  for turn in turns {
+    take_turn(edit bench, turn)
+    expect_true_tips(edit bench, edit reached, 6)
+    bench.paddles = Paddles { left: -stretch, right: -stretch }
+    expect_true_tips(edit bench, edit reached, 3)
+  }
+}
+
+type Stretch = Int where 70 <= it <= 100
