@@ -9,13 +9,17 @@ import ./grip { tick_seconds }
 import ./scars { Scars }
 import ./watch { Watch }
 
+// A millimeter that an end has grown, and how many ticks ago.
+pub data Step { end: End, way: Opening, age: Int = 0 }
+
 // A crack, and how soon it next tries to grow.
 pub data Pocket {
   crack: Crack,
   pace: F64 = slowest_pace,
   progress: F64 = 0.0,
-  last_step: Opening? = none,
-  // How long it's been since that step.
+  // The last step of each end that has grown, in the order that they were taken.
+  steps: List<Step> = [],
+  // How long it's been since either end grew, leaving out any time spent draining.
   still_ticks: Int = 0,
   // The best way that was open to an end, the last time that one tried and the gelatin held.
   last_hold: Hold? = none,
@@ -25,6 +29,13 @@ pub data Pocket {
 
 // For three seconds it has gained and lost no syrup, and both its ends have stayed within 2 mm.
 pub fn Pocket.is_stuck(self) -> Bool { @watch.finds_stuck(@crack) }
+
+pub fn Pocket.last_step(self) -> Opening? { @steps.last()?.way }
+
+fn Pocket.tick(edit self) {
+  @watch.tick(@crack)
+  for edit step in @steps { step.age += 1 }
+}
 
 fn Pocket.fill(edit self, more: Cargo) {
   @crack.cargo.add(more)
@@ -316,7 +327,7 @@ fn Block.move_crack(edit self, at: Int, pumping_at: F64?) {
   claim before advance(pocket, _) { identical(pocket.progress, old @pockets[at].progress) }
   claim every advance(pocket, _) returned _ { identical(pocket, @pockets[at]) }
 
-  @pockets[at].watch.tick(@pockets[at].crack)
+  @pockets[at].tick()
   is_fed = pumping_at is some(x) and is_on_needle(@pockets[at].crack, x)
   if not is_fed { close_behind(edit @pockets[at].crack, edit @gelatin) }
   if outlet(@pockets, at) is some(other) {
@@ -420,7 +431,7 @@ fn Pocket.try_end(edit self, end: End, gelatin: Gelatin) -> Bool {
 
   attempt = @crack.grow(end, gelatin)
   match attempt {
-    :grew(step) => @note(step)
+    :grew(way) => @note(end, way)
     :held(way) => @last_hold = way
   }
 
@@ -428,11 +439,12 @@ fn Pocket.try_end(edit self, end: End, gelatin: Gelatin) -> Bool {
 }
 
 // The more easily a crack has opened, the sooner it tries again.
-fn Pocket.note(edit self, step: Opening) {
-  proved require step.ease() > 0
+fn Pocket.note(edit self, end: End, way: Opening) {
+  proved require way.ease() > 0
   claim 13.0 <= @pace <= 46.0 and identical(@progress, old @progress)
 
-  @pace = min(slowest_pace + F64(step.ease()) / 3500.0, fastest_pace)
-  @last_step = step
+  @pace = min(slowest_pace + F64(way.ease()) / 3500.0, fastest_pace)
+  @steps.retain(step => step.end != end)
+  @steps.push(Step { end, way })
   @still_ticks = 0
 }

@@ -6,7 +6,7 @@ import ./grip { Paddles, tick_seconds }
 import ./lesson { Lesson }
 import ./parts { Side }
 import ./picture/shape { Shape }
-import ./report { report_on }
+import ./report { report_on, ticks_between_reports }
 import ./sound
 import ./spray { Spray }
 
@@ -17,8 +17,6 @@ pub var spray = Spray()
 // The fountain is only for show, but it shows each fleck that has erupted.
 tested claim @spray.flecks.size == @bench.block.erupted().glitter
 
-// The report would be too jumpy to read if it followed every tick.
-const ticks_between_reports = 12
 pub var report = report_on(@bench.block)
 
 // Time that has passed, but doesn't yet make a whole tick.

@@ -1,8 +1,9 @@
 // Says what the fullest crack is doing, and how the stress at its tip compares with the gelatin.
-import ./block { Block, Pocket, has_surfaced, outlet, syrup_in }
+import ./block { Block, Pocket, Step, has_surfaced, outlet, syrup_in }
 import ./crack { Crack, End }
-import ./fracture { Opening }
-import ./gelatin { Gelatin }
+import ./fracture { Opening, Tip }
+import ./gelatin { Gelatin, Material }
+import ./grip { ticks_per_second }
 
 pub table Activity | title: Str          | detail: Str {
   waiting          | "Ready."            | "Tap Inject for one shot of syrup, or hold it for more."
@@ -22,11 +23,14 @@ pub table Activity | title: Str          | detail: Str {
 
 pub fn Activity.is_holdup(self) -> Bool { self is :stalled | :pinned | :pooled }
 
-// `opening` is the step that a growing crack last took, or one that a stuck crack can't take.
+// `opening` is the step that a growing end last took, or one that a stuck crack can't take.
 pub data Report { activity: Activity, opening: Opening? = none }
 
 // A slow crack pauses between steps, so it only counts as stalled after this many ticks.
 const longest_pause = 24
+
+// The report would be too jumpy to read if it followed every tick.
+pub const ticks_between_reports = 12
 
 pub fn report_on(block: Block) -> Report {
   spec filled = block.pockets.filter(pocket => syrup_in(pocket) > 0)
@@ -40,7 +44,7 @@ pub fn report_on(block: Block) -> Report {
 
   claim if result.opening is some(way) and way.stress > way.strength {
     not says_stuck and any pocket in block.pockets {
-      not pocket.is_stuck() and identical(pocket.last_step, some(way))
+      not pocket.is_stuck() and any step in pocket.steps { identical(step.way, way) }
     }
   }
 
@@ -69,7 +73,7 @@ pub fn report_on(block: Block) -> Report {
   if draining_into(block.pockets, at) is some(other) {
     fed = block.pockets[other]
     activity = if is_sill(fed.crack, block.gelatin) { Activity.spreading } else { :joining }
-    return Report { activity, opening: if is_growing(fed) { fed.last_step } else { none } }
+    return Report { activity, opening: if is_growing(fed) { fed.last_step() } else { none } }
   }
 
   if not is_growing(pocket) {
@@ -79,7 +83,7 @@ pub fn report_on(block: Block) -> Report {
     }
   }
 
-  Report { activity: motion(pocket.crack, block.gelatin), opening: pocket.last_step }
+  motion(pocket, block.gelatin)
 }
 
 // What there is to say while no syrup is inside. Every crack leaves a scar, so if there's neither
@@ -135,19 +139,32 @@ fn holdup(crack: Crack, gelatin: Gelatin) -> Activity {
   if is_sill(crack, gelatin) { :pooled } else { :stalled }
 }
 
-fn motion(crack: Crack, gelatin: Gelatin) -> Activity {
-  tip = crack.tip(crack.upper_end())
-  match gelatin.material_at(tip.point) {
-    :stiff => :piercing
+// The caption and the figures are of one end: the upper if it's growing, or else the last to grow.
+fn motion(pocket: Pocket, gelatin: Gelatin) -> Report {
+  top = pocket.crack.upper_end()
+  step = pocket.steps.last_where(it => it.end == top and is_fresh(it)) else pocket.steps.last()
+  tip = pocket.crack.tip(step?.end else top)
+  activity = match gelatin.material_at(step?.way.to else tip.point) {
+    :stiff if step is some(it) and is_fresh(it) and beats_stiff(it.way) => Activity.piercing
     :seam => :spreading
-    :soft => {
-      // This looks from a little way back, since a scar stops just short of its vent.
-      trail = gelatin.scars.trail_from(tip.point - tip.heading * 4.0, tip.heading)
-      if trail is some(way) and way.closeness * way.heading.dot(tip.heading) > 0.9 {
-        return :following
-      }
-
-      if tip.heading.y < 0.3 { :flattening } else { :rising }
-    }
+    else => course(tip, gelatin)
   }
+
+  Report { activity, opening: step?.way }
+}
+
+// Whether a step will be under half a second old for as long as its report is shown.
+fn is_fresh(step: Step) -> Bool { step.age + ticks_between_reports <= ticks_per_second / 2 }
+
+// A tip can get through a stiff layer with less stress than this, along a scar.
+fn beats_stiff(way: Opening) -> Bool { F64(as_shown(way.stress)) > Material.stiff.strength }
+
+// The gauge rounds thousandths to whole units.
+pub fn as_shown(thousandths: Int) -> Int { (thousandths + 500).floor_div(1000) }
+
+fn course(tip: Tip, gelatin: Gelatin) -> Activity {
+  // This looks from a little way back, since a scar stops just short of its vent.
+  trail = gelatin.scars.trail_from(tip.point - tip.heading * 4.0, tip.heading)
+  if trail is some(way) and way.closeness * way.heading.dot(tip.heading) > 0.9 { return :following }
+  if tip.heading.y < 0.3 { :flattening } else { :rising }
 }

@@ -165,7 +165,7 @@ test "a stuck crack whose tail opens and closes gives up the report to a smaller
   run(edit bench, 5.0)
   report = report_on(bench.block)
   expect report.activity == :rising and report.opening?.strength == 100_000
-  expect report.opening == bench.block.pockets[1].last_step
+  expect report.opening == bench.block.pockets[1].last_step()
   run(edit bench, 15.0)
   expect_stuck(edit bench, :pinned, 2)
 }
@@ -223,7 +223,7 @@ fn expect_true_reports(edit bench: Bench, seconds: Int) {
     if unstuck.is_empty() and not filled.is_empty() { expect says_stuck }
     if filled.any(pocket => is_getting_somewhere(pocket, recent)) { expect not says_stuck }
     if report.opening is some(way) and way.stress > way.strength {
-      expect not says_stuck and unstuck.any(pocket => pocket.last_step == way)
+      expect not says_stuck and unstuck.any(pocket => pocket.steps.any(step => step.way == way))
     }
   }
 }
@@ -256,6 +256,52 @@ test "however it's handled, the report says that cracks are stuck just when they
     take_turn(edit bench, turn)
     expect_true_reports(edit bench, 12)
   }
+}
+
+test "a sill is spreading once its upper tip has stopped in the layer, and its other end runs on" {
+  var bench = lay_out(:free_play, :cake)
+  bench.paddles = Paddles { left: -100, right: 100 }
+  bench.move_needle(380)
+  run(edit bench, 2.0)
+  for _ in 0..3 { bench.shoot() }
+  run(edit bench, 4.0)
+  for _ in 0..90 {
+    expect ends_in(bench.block).map(point => point.y.round()).max() == 101.0
+    _ = bench.tick()
+  }
+
+  report = report_on(bench.block)
+  expect report.activity == :spreading and report.opening?.strength == 32_000
+}
+
+test "a crack that has broken through is rising, though its tail still opens and closes in the lid" {
+  var bench = lay_out(:lid, :plain)
+  for _ in 0..2 { bench.shoot() }
+  run(edit bench, 20.0)
+  bench.paddles = Paddles { left: -100, right: -100 }
+  expect story(edit bench, 1) == [:piercing]
+  expect story(edit bench, 3) == [:rising]
+}
+
+test "a tip that a scar lets through a stiff layer, with less stress than the layer's, is on a scar" {
+  var bench = lay_out(:free_play, :shelf)
+  bench.move_needle(320)
+  bench.paddles = Paddles { left: -90, right: -90 }
+  bench.shoot()
+  run(edit bench, 20.0)
+  bench.paddles = Paddles { left: -20, right: -20 }
+  bench.shoot()
+  var told = Set<Activity>()
+  for _ in 0..20 * ticks_per_second {
+    _ = bench.tick()
+    report = report_on(bench.block)
+    way = report.opening else continue
+    if bench.block.gelatin.material_at(way.to) == :stiff and way.strength < way.stress < 160_000 {
+      told.add(report.activity)
+    }
+  }
+
+  expect told.size == 1 and told.has(:following)
 }
 
 fn ends_in(block: Block) -> List<Vector> {
