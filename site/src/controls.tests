@@ -1,9 +1,9 @@
-// Healing, as it's done on the page.
-import test_tabs { BrowserTab, css, open_blank_tab, role, wait }
+// The four buttons, and healing as it's done on the page.
+import test_tabs { BrowserTab, becomes_true, css, open_blank_tab, role, wait }
 import ./design { Aim, Design, Locks, Setup, changed, first_design }
 import ./page {
-  brief, caption, color_at, give_shots, goal_text, ledger, open_lab, point_at, settings,
-  shows_syrup, shows_thumb, ticked_tabs,
+  brief, caption, color_at, give_shots, goal_text, ledger, open_lab, open_touch_screen, pixels,
+  point_at, scrolled, settings, shows_syrup, shows_thumb, ticked_tabs,
 }
 import ./studio { kept, open_designer }
 
@@ -234,4 +234,51 @@ test "the four buttons fit their panel at any width, and can be read and tapped"
   expect ledger(tab, "syrup") == ["90", "0", "90"] and settings(tab)[0] == "at rest"
   tab.tap("Heal")
   expect tab.is_visible("Healed.")
+}
+
+// The place is in the picture's millimeters.
+fn hold_finger(tab: BrowserTab, x: F64, y: F64) {
+  tab.finger_down(css("canvas"), pixels(tab, x), pixels(tab, y))
+}
+
+fn tap_with_second_finger(tab: BrowserTab, name: Str) {
+  tab.finger_down(name, 20.0, 20.0, finger: 2)
+  tab.finger_up(finger: 2)
+}
+
+test "a second finger heals and relaxes the block, and the thumb stays down" {
+  set_time_limit(120s)
+  tab = open_touch_screen(390, 800)
+  tab.tap("Plain")
+  tab.tap("Inject")
+  wait(50s)
+  tab.type("Right paddle", "25")
+  hold_finger(tab, 300.0, 220.0)
+  for name in ["Heal", "Relax"] { tap_with_second_finger(tab, name) }
+  wait(1s)
+  expect tab.is_visible("Healed.") and settings(tab)[..2] == ["at rest", "at rest"]
+  expect shows_thumb(tab, 300.0, 220.0)
+}
+
+test "a second finger jiggles a stalled crack loose" {
+  set_time_limit(120s)
+  tab = open_touch_screen(390, 800)
+  tab.tap("Shake")
+  tab.tap("Inject")
+  wait(10s)
+  hold_finger(tab, 450.0, 298.0)
+  wait(3s)
+  expect tab.is_visible("Stalled.")
+  tap_with_second_finger(tab, "Jiggle")
+  expect becomes_true(1s, () => tab.is_visible("Rising."))
+}
+
+test "a swipe that begins on a button scrolls the page, and doesn't press it" {
+  tab = open_touch_screen(390, 800)
+  tab.tap("Plain")
+  tab.type("Right paddle", "25")
+  tab.finger_down("Relax", 20.0, 20.0)
+  tab.finger_move("Relax", 20.0, -180.0)
+  tab.finger_up()
+  expect scrolled(tab) > 100.0 and settings(tab)[1] == "25% in"
 }
