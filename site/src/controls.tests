@@ -282,3 +282,80 @@ test "a swipe that begins on a button scrolls the page, and doesn't press it" {
   tab.finger_up()
   expect scrolled(tab) > 100.0 and settings(tab)[1] == "25% in"
 }
+
+// A plain block on a touch screen, with something for each button to do.
+fn open_with_work_to_do() -> BrowserTab {
+  tab = open_touch_screen(390, 800)
+  tab.tap("Plain")
+  tab.tap("Inject")
+  tab.type("Right paddle", "25")
+  wait(15s)
+  tab
+}
+
+// Whether the top of the block leaps up within half a second, as it does after a jiggle.
+fn is_ringing(tab: BrowserTab) -> Bool {
+  tab.set_frame_rate(20)
+  has_leapt = becomes_true(500ms, () => color_at(tab, 260.0, 49.0).r > 180)
+  tab.set_frame_rate(4)
+  has_leapt
+}
+
+// Whether a button has been pressed since `open_with_work_to_do`, and for Inject just once.
+fn has_acted(tab: BrowserTab, name: Str) -> Bool {
+  match name {
+    "Inject" => {
+      wait(3s)
+      ledger(tab, "syrup")[0] == "60"
+    }
+    "Jiggle" => is_ringing(tab)
+    "Relax" => settings(tab)[1] == "at rest"
+    "Heal" => tab.is_disabled("Heal")
+    else => panic("nothing says what {name} does")
+  }
+}
+
+// These are read off the page, so that a button that's added later is tested too.
+fn buttons(tab: BrowserTab) -> List<Text> { tab.texts(css(".actions button")) }
+
+test "every button takes a tap and no swipe from a second finger, whatever the first is on" {
+  set_time_limit(120s)
+  tab = open_with_work_to_do()
+
+  // These are the gelatin, a paddle, the needle and the bare room.
+  (x, y) = each((400.0, 270.0), (40.0, 150.0), (210.0, 327.0), (260.0, 10.0))
+  hold_finger(tab, x, y)
+  wait(2s)
+  for name in buttons(tab) {
+    // Inject acts as soon as it's touched. This swipe ends where it began.
+    if name != "Inject" {
+      tab.finger_down(name, 20.0, 20.0, finger: 2)
+      for to in [-60.0, 20.0] { tab.finger_move(name, 20.0, to, finger: 2) }
+      tab.finger_up(finger: 2)
+    }
+
+    expect not has_acted(tab, name)
+    tap_with_second_finger(tab, name)
+    expect has_acted(tab, name)
+  }
+}
+
+test "Jiggle, Relax and Heal take Enter, Space and a click, but no press that's called off" {
+  set_time_limit(120s)
+  tab = open_with_work_to_do()
+  way = each("enter", "space", "click")
+  for name in ["Jiggle", "Relax", "Heal"] {
+    tab.right_click(name)
+    tab.pointer_down()
+    tab.hover(css(".caption"))
+    tab.pointer_up()
+    tab.pointer_down()
+    tab.hover(name)
+    tab.pointer_up()
+    tab.finger_down(name, 20.0, 20.0)
+    tab.cancel_touch()
+    expect not has_acted(tab, name)
+    if way == "click" { tab.click(name) } else { tab.press_in(name, way) }
+    expect has_acted(tab, name)
+  }
+}
