@@ -81,6 +81,7 @@ canvas.drawable { cursor: crosshair }
 .actions button { flex: auto; min-width: 2.75rem; height: 2.9rem; padding-inline: 0.3rem; font-size: 1.05rem }
 .actions button:not(.primary) { background: #3a2832; font-size: 0.95rem }
 .actions button:not(.primary):hover:not([aria-disabled=true]) { background: var(--line) }
+.tap { display: contents }
 .actions .inject { flex-grow: 2.5 }
 .inject { touch-action: none; user-select: none; -webkit-user-select: none }
 .inject.pumping { box-shadow: 0 0 1.1rem var(--syrup) }

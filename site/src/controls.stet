@@ -6,30 +6,31 @@ import ./grip { Paddles }
 import ./hands
 import ./lab
 import ./parts { Side }
+import ./tap_button { TapButton }
 
 pub view Controls() {
   <section class="controls" aria-label="Controls">
     <div class="actions">
       <InjectButton/>
-      <button data-tip="Shake a stalled crack loose" data-tip-keys="J" on.click={lab.jiggle()}>
+      <TapButton data-tip="Shake a stalled crack loose" data-tip-keys="J" on.press={lab.jiggle()}>
         <Icon name={icons.waves}/>"Jiggle"
-      </button>
-      <button
+      </TapButton>
+      <TapButton
         data-tip="Let the paddles rest"
         data-tip-keys="X"
         aria-disabled={lab.bench.paddles == Paddles {}}
-        on.click={lab.rest_paddles()}
+        on.press={lab.rest_paddles()}
       >
         "Relax"
-      </button>
-      <button
+      </TapButton>
+      <TapButton
         data-tip="Clear your scars and empty cracks"
         data-tip-keys="H"
         aria-disabled={not lab.bench.block.can_heal()}
-        on.click={lab.heal()}
+        on.press={lab.heal()}
       >
         "Heal"
-      </button>
+      </TapButton>
     </div>
     <PaddleSlider side={:left} name="Left paddle"/>
     <PaddleSlider side={:right} name="Right paddle"/>
