@@ -359,3 +359,20 @@ test "Jiggle, Relax and Heal take Enter, Space and a click, but no press that's 
     expect has_acted(tab, name)
   }
 }
+
+test "a crack that the arrow keys have pinned stays pinned through a click on Heal, until Escape" {
+  set_time_limit(120s)
+  tab = open_lab()
+  give_shots(tab, 2)
+  tab.focus(css("canvas"))
+  for key in List.filled(5, "left") + List.filled(3, "up") { tab.press(key) }
+  wait(15s)
+  expect tab.is_visible("Pinned.") and ledger(tab, "syrup") == ["60", "60", "0"]
+  tab.click("Heal")
+  wait(15s)
+  expect tab.is_visible("Pinned.") and ledger(tab, "syrup") == ["60", "60", "0"]
+  expect tab.is_disabled("Heal") and shows_thumb(tab, 210.0, 154.0)
+  tab.press("escape")
+  wait(15s)
+  expect ledger(tab, "syrup") == ["60", "0", "60"]
+}
