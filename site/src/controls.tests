@@ -376,3 +376,62 @@ test "a crack that the arrow keys have pinned stays pinned through a click on He
   wait(15s)
   expect ledger(tab, "syrup") == ["60", "0", "60"]
 }
+
+fn press_by(tab: BrowserTab, name: Str, by_touch: Bool) {
+  // A dimmed button can still be pressed, though `click` and `tap` would wait for it.
+  if by_touch {
+    tab.finger_down(name, 20.0, 20.0)
+    tab.finger_up()
+  } else {
+    tab.point_at(name, 20.0, 20.0)
+    tab.pointer_down()
+    tab.pointer_up()
+  }
+}
+
+test "no button lifts the arrow keys' thumb, dimmed or not, and the keys go on working it" {
+  set_time_limit(120s)
+  tab = open_with_work_to_do()
+  by_touch = each(false, true)
+  tab.focus(css("canvas"))
+  for key in List.filled(10, "left") { tab.press(key) }
+  wait(2s)
+  var x = 160.0
+  for name in buttons(tab) {
+    press_by(tab, name, by_touch)
+    expect has_acted(tab, name)
+    press_by(tab, name, by_touch)
+    wait(3s)
+    expect shows_thumb(tab, x, 184.0)
+    for _ in 0..5 { tab.press("right") }
+    x += 50.0
+    wait(3s)
+    expect shows_thumb(tab, x, 184.0)
+  }
+
+  tab.press(each("escape", "tab"))
+  wait(500ms)
+  expect not shows_thumb(tab, x, 184.0)
+}
+
+test "Escape lifts the thumb even while a button shows its tooltip" {
+  tab = open_lab()
+  tab.focus(css("canvas"))
+  tab.press("left")
+  tab.click("Jiggle")
+  tab.hover("Heal")
+  wait(3s)
+  expect tab.is_visible(role(:tooltip)) and shows_thumb(tab, 250.0, 184.0)
+  tab.press("escape")
+  wait(500ms)
+  expect not shows_thumb(tab, 250.0, 184.0)
+}
+
+test "with no thumb down, a click gives a button the focus as usual" {
+  tab = open_lab()
+  tab.focus(css("canvas"))
+  for name in ["Jiggle", "Inject"] {
+    tab.click(name)
+    expect tab.is_focused(name)
+  }
+}
