@@ -10,7 +10,9 @@ import ./tap_button { TapButton }
 
 pub view Controls() {
   <section class="controls" aria-label="Controls">
-    <div class="actions">
+    // A press would take the focus from the block, and so lift a thumb that the arrow keys put
+    // down.
+    <div class="actions" on.mousedown={if lab.bench.thumb is not none { event.prevent_default() }}>
       <InjectButton/>
       <TapButton data-tip="Shake a stalled crack loose" data-tip-keys="J" on.press={lab.jiggle()}>
         <Icon name={icons.waves}/>"Jiggle"

@@ -14,6 +14,12 @@ pub var shows_stress = false
 pub fn toggle_stress() { @shows_stress = not @shows_stress }
 
 pub view Stage() {
+  // A tooltip keeps Escape from the canvas, and one shows while the pointer rests on a button.
+  task lift_thumb_on_escape {
+    window.on_keydown(it => if it.key == "Escape" { hands.release(:gelatin) }, capture: true)
+    await until false
+  }
+
   <canvas
     role="application"
     tabindex="0"
@@ -26,9 +32,7 @@ pub view Stage() {
     on.pointerup={hands.let_go(event)}
     on.pointercancel={hands.let_go(event)}
     on.contextmenu.prevent={}
-    on.keydown={
-      if event.key == "Escape" { hands.release(:gelatin) } else { keys.move_thumb(event) }
-    }
+    on.keydown={keys.move_thumb(event)}
     on.blur={hands.release(:gelatin)}
   ></canvas>
 }
