@@ -12,6 +12,10 @@ import ./watch { Watch }
 // A millimeter that an end has grown, and how many ticks ago.
 pub data Step { end: End, way: Opening, age: Int = 0 }
 
+fn age_steps(edit steps: List<Step>) {
+  for edit step in steps { step.age += 1 }
+}
+
 // A crack, and how soon it next tries to grow.
 pub data Pocket {
   crack: Crack,
@@ -31,11 +35,6 @@ pub data Pocket {
 pub fn Pocket.is_stuck(self) -> Bool { @watch.finds_stuck(@crack) }
 
 pub fn Pocket.last_step(self) -> Opening? { @steps.last()?.way }
-
-fn Pocket.tick(edit self) {
-  @watch.tick(@crack)
-  for edit step in @steps { step.age += 1 }
-}
 
 fn Pocket.fill(edit self, more: Cargo) {
   @crack.cargo.add(more)
@@ -327,7 +326,8 @@ fn Block.move_crack(edit self, at: Int, pumping_at: F64?) {
   claim before advance(pocket, _) { identical(pocket.progress, old @pockets[at].progress) }
   claim every advance(pocket, _) returned _ { identical(pocket, @pockets[at]) }
 
-  @pockets[at].tick()
+  @pockets[at].watch.tick(@pockets[at].crack)
+  age_steps(edit @pockets[at].steps)
   is_fed = pumping_at is some(x) and is_on_needle(@pockets[at].crack, x)
   if not is_fed { close_behind(edit @pockets[at].crack, edit @gelatin) }
   if outlet(@pockets, at) is some(other) {
