@@ -1,6 +1,8 @@
-import test_tabs { BrowserTab, TestColor, becomes_true, css, open_blank_tab, open_tab, wait }
+import test_tabs { BrowserTab, TestColor, becomes_true, css, open_tab, wait }
 import ./geometry { Vector, xy }
-import ./page { color_at, give_shots, ledger, open_lab, point_at, shows_syrup }
+import ./page {
+  color_at, gauge, give_shots, ledger, open_lab, open_page, pixels, point_at, shows_syrup,
+}
 
 with test_tabs
 
@@ -79,21 +81,20 @@ test "Enter on the button gives one shot, even if it's held down" {
 
 test "the gauge and the caption follow a crack that a squeeze brings to a stop" {
   tab = open_lab()
-  expect tab.texts(css(".reading b")) == ["–", "–"] and tab.is_visible("Ready.")
+  expect gauge(tab) is none and tab.is_visible("Ready.")
   tab.click("Inject")
   wait(3s)
 
   // An upright crack of 30 drops is driven by about 108, and gets 16 more from slump and buoyancy.
-  [stress, strength] =
-    tab.texts(css(".reading b")).filter_map(it => it.to_int()) else panic("no reading")
-  expect 120 <= stress <= 128 and strength == 100
+  reading = gauge(tab) else panic("no reading")
+  expect 120 <= reading.stress <= 128 and reading.strength == 100
   expect tab.is_visible("Rising.") and tab.is_visible("it grows")
 
   // A full squeeze takes 50 of that away.
   tab.type("Left paddle", "100")
   tab.type("Right paddle", "100")
   wait(6s)
-  expect tab.texts(css(".reading b"))[0].to_int() is some(70..=78)
+  expect gauge(tab)?.stress is some(70..=78)
   expect tab.is_visible("Stalled.") and tab.is_visible("the gelatin holds")
 }
 
@@ -102,7 +103,7 @@ test "the gauge says that the gelatin holds when the stress only just falls shor
   tab.click("Shake")
   tab.click("Inject")
   wait(10s)
-  expect tab.texts(css(".reading b"))[0].to_int() is some(95..=100)
+  expect gauge(tab)?.stress is some(95..=100)
   expect tab.is_visible("Stalled.") and tab.is_visible("the gelatin holds")
 }
 
@@ -116,9 +117,8 @@ test "the caption and the gauge say that a thumb has pinned a crack, until it li
   wait(12s)
   for _ in 0..8 {
     expect tab.is_visible("Pinned.") and tab.is_visible("the gelatin holds")
-    [stress, strength] =
-      tab.texts(css(".reading b")).filter_map(it => it.to_int()) else panic("no reading")
-    expect stress <= strength
+    reading = gauge(tab) else panic("no reading")
+    expect reading.stress <= reading.strength
     wait(1s)
   }
 
@@ -137,7 +137,7 @@ test "a tip that stops in a stiff layer isn't breaking through, while the sill's
   give_shots(tab, 3)
   wait(4.5s)
   for _ in 0..5 {
-    expect tab.is_visible("Spreading.") and tab.texts(css(".reading b"))[1] == "32"
+    expect tab.is_visible("Spreading.") and gauge(tab)?.strength == 32
     wait(250ms)
   }
 
@@ -154,9 +154,8 @@ test "a stretch breaks a sill through its lid, beside a stress that beats the li
   expect tab.is_visible("Pooled.")
   for _ in 0..5 { tab.press("w") }
   expect becomes_true(1s, () => tab.is_visible("Breaking through!"))
-  [stress, strength] =
-    tab.texts(css(".reading b")).filter_map(it => it.to_int()) else panic("no reading")
-  expect stress > 160 and strength == 160
+  reading = gauge(tab) else panic("no reading")
+  expect reading.stress > 160 and reading.strength == 160
   wait(20s)
   expect ledger(tab, "syrup") == ["60", "0", "60"] and tab.is_visible("Solved.")
 }
@@ -219,17 +218,9 @@ test "the page fits a phone, a tablet and a laptop" {
   expect tab.bounding_box("Inject").y < 660.0
 }
 
-fn open_in_window(width: Int) -> BrowserTab {
-  tab = open_blank_tab()
-  tab.resize(width, 720)
-  tab.visit("/")
-  tab.set_frame_rate(4)
-  wait(500ms)
-  tab
-}
-
 test "the syringe shows when the canvas opens at a browser's default width of 300" {
-  tab = open_in_window(319)
+  tab = open_page(width: 319, height: 720)
+  wait(500ms)
   expect tab.bounding_box(css("canvas")).width.round() == 300.0
   expect shows_syrup(tab, 298.0, 360.0)
 }
@@ -245,7 +236,8 @@ fn is_fitted(tab: BrowserTab, pixel_ratio: F64) -> Bool {
 
 test "the canvas fits the screen, whatever size the window opens at or changes to" {
   set_time_limit(120s)
-  tab = open_in_window(each(315..325))
+  tab = open_page(width: each(315..325), height: 720)
+  wait(500ms)
   expect is_fitted(tab, 1.0)
   for (width, pixel_ratio) in [(390, 3.0), (700, 1.25), (1280, 1.0)] {
     tab.resize(width, 720, pixel_ratio: pixel_ratio)
@@ -272,7 +264,7 @@ test "the bars are as long as their numbers say" {
   expect width_of(tab, ".syrup .bar .erupted").is_near(whole / 3.0, 1.0)
 
   // On the first crack's scar, the gelatin's strength is 78 on a scale of 250.
-  expect tab.texts(css(".reading b"))[1] == "78"
+  expect gauge(tab)?.strength == 78
   expect tab.attribute(css(".reading + .reading .bar div"), "style") == "width: 31%;"
 }
 

@@ -39,7 +39,7 @@ test "the needle only moves between shots" {
   expect bench.needle_x == 100
 }
 
-fn give_shot(edit bench: Bench) {
+fn shoot_and_settle(edit bench: Bench) {
   bench.shoot()
   run(edit bench, 50.0)
 }
@@ -49,18 +49,18 @@ const one_shot = Cargo { syrup: 30, glitter: 15 }
 test "a second shot goes where a paddle steers it after healing, and otherwise follows the first" {
   var bench = Bench(Gelatin {}, 1200, 150)
   expect not bench.block.can_heal()
-  give_shot(edit bench)
+  shoot_and_settle(edit bench)
   bench.paddles.right = 25
   run(edit bench, 1.0)
   expect bench.block.can_heal()
 
   var unhealed = copy bench
-  give_shot(edit unhealed)
+  shoot_and_settle(edit unhealed)
   expect unhealed.block.vents.keys() == [152] and unhealed.block.erupted().syrup == 60
 
   bench.heal()
   expect not bench.block.can_heal() and bench.block.gelatin.scars.stitches().is_empty()
-  give_shot(edit bench)
+  shoot_and_settle(edit bench)
   expect bench.block.vents.keys() == [152, 256]
     and bench.block.vents.values() == [one_shot, one_shot]
   expect bench.syringe.syrup == 1140
@@ -68,7 +68,7 @@ test "a second shot goes where a paddle steers it after healing, and otherwise f
 
 test "a sill outlasts healing with all that it holds, and can still be made to erupt" {
   var bench = Bench(Gelatin { layers: [Layer { left: 0.0, right: 400.0, y: 130.0 }] }, 30, 200)
-  give_shot(edit bench)
+  shoot_and_settle(edit bench)
   pooled = copy bench.block.pockets
   bench.heal()
   expect bench.block.pockets == pooled and bench.block.inside() == one_shot

@@ -1,5 +1,5 @@
 // The four buttons, and healing as it's done on the page.
-import test_tabs { BrowserTab, becomes_true, css, open_blank_tab, role, wait }
+import test_tabs { BrowserTab, becomes_true, css, role, wait }
 import ./design { Aim, Design, Locks, Setup, changed, first_design }
 import ./page {
   brief, caption, color_at, give_shots, goal_text, ledger, open_lab, open_touch_screen, pixels,
@@ -8,11 +8,6 @@ import ./page {
 import ./studio { kept, open_designer }
 
 with test_tabs
-
-fn give_shot(tab: BrowserTab) {
-  tab.click("Inject")
-  wait(50s)
-}
 
 // Whether there's a mound at a place on top, which is in millimeters from the block's left side.
 fn shows_mound(tab: BrowserTab, x: F64) -> Bool { shows_syrup(tab, 60.0 + x, 60.0) }
@@ -41,7 +36,8 @@ fn open_after_one_shot() -> BrowserTab {
   tab = open_lab()
   tab.click("Plain")
   expect tab.is_disabled("Heal")
-  give_shot(tab)
+  give_shots(tab, 1)
+  wait(50s)
   expect shows_mound(tab, 152.0) and not tab.is_disabled("Heal")
   tab.type("Right paddle", "25")
   wait(1s)
@@ -59,7 +55,8 @@ test "Heal clears a scar and nothing else, so that a second shot leaves a mound 
   expect tab.is_disabled("Heal") and shows_scar_in_each_view(tab, 150.0) == [false, false]
   expect shows_mound(tab, 152.0) and settings(tab) == ["at rest", "25% in", "15.0 cm"]
 
-  give_shot(tab)
+  give_shots(tab, 1)
+  wait(50s)
   expect [152.0, 204.0, 256.0].map(x => shows_mound(tab, x)) == [true, false, true]
   expect ledger(tab, "syrup") == ["60", "0", "60"] and ledger(tab, "glitter") == ["30", "0", "30"]
   expect tab.is_visible("1140 in the syringe")
@@ -68,7 +65,8 @@ test "Heal clears a scar and nothing else, so that a second shot leaves a mound 
 test "without healing, the second shot comes out where the first did" {
   set_time_limit(120s)
   tab = open_after_one_shot()
-  give_shot(tab)
+  give_shots(tab, 1)
+  wait(50s)
   expect shows_mound(tab, 152.0) and not shows_mound(tab, 256.0)
   expect ledger(tab, "syrup") == ["60", "0", "60"]
 }
@@ -77,12 +75,14 @@ test "Steer is solved after healing a miss, and stays solved after healing again
   set_time_limit(120s)
   tab = open_lab()
   tab.click("Steer")
-  give_shot(tab)
+  give_shots(tab, 1)
+  wait(50s)
   expect goal_text(tab) == ["Flecks between flags: 0 (goal 15)"]
   tab.press("h")
   tab.type("Right paddle", "40")
   wait(1s)
-  give_shot(tab)
+  give_shots(tab, 1)
+  wait(50s)
   expect tab.is_visible("Solved.") and not tab.is_disabled("Heal")
 
   tab.press("h")
@@ -98,7 +98,8 @@ test "in Scars, a shot's own scar heals, and the four old ones are still there t
   feet = [40.0, 70.0, 115.0, 165.0, 360.0]
   expect tab.is_disabled("Heal")
   tab.type("Needle", "40")
-  give_shot(tab)
+  give_shots(tab, 1)
+  wait(50s)
   expect shows_mound(tab, 42.0) and feet.all(x => shows_scar(tab, x))
   tab.click("Heal")
   wait(500ms)
@@ -106,7 +107,8 @@ test "in Scars, a shot's own scar heals, and the four old ones are still there t
   expect tab.is_disabled("Heal")
 
   tab.type("Needle", "115")
-  give_shot(tab)
+  give_shots(tab, 1)
+  wait(50s)
   expect shows_mound(tab, 245.0) and ticked_tabs(tab) == ["Scars (solved)"]
 }
 
@@ -128,7 +130,8 @@ test "a design heals with every tool locked and its syringe empty, but not while
   expect tab.value("Title") == "My blockh"
 
   tab.click("Try it")
-  give_shot(tab)
+  give_shots(tab, 1)
+  wait(50s)
   tab.click("Heal")
   wait(500ms)
   expect tab.is_disabled("Heal") and goal_text(tab) == ["Flecks between flags: 15 (goal 30)"]
@@ -138,7 +141,8 @@ test "a design heals with every tool locked and its syringe empty, but not while
   tab.pointer_up()
   expect tab.is_disabled("Needle") and tab.value("Needle") == "150"
 
-  give_shot(tab)
+  give_shots(tab, 1)
+  wait(50s)
   expect goal_text(tab) == ["Flecks between flags: 30 (goal 30)"] and shows_scar(tab, 150.0)
   tab.click("Heal")
   wait(500ms)
@@ -216,11 +220,7 @@ test "the help says what Heal does" {
 
 test "the four buttons fit their panel at any width, and can be read and tapped" {
   set_time_limit(120s)
-  tab = open_blank_tab()
-  tab.add_touch_screen()
-  tab.resize(each(320, 390, 1280), 800)
-  tab.visit("/")
-  tab.set_frame_rate(4)
+  tab = open_touch_screen(each(320, 390, 1280), 800)
   expect not tab.overflows_horizontally(css("html"))
   expect not tab.overflows_horizontally(css(".controls"))
   for name in ["Inject", "Jiggle", "Relax", "Heal"] {

@@ -1,6 +1,6 @@
-import test_tabs { BrowserTab, css, open_tab, wait }
+import test_tabs { BrowserTab, css, wait }
 import ./design { Draft, changed, first_design, ledge, stack_of }
-import ./page { brief, ledger, pixels, scrolled, ticked_tabs }
+import ./page { brief, ledger, open_page, pixels, scrolled, ticked_tabs }
 import ./studio { kept, open_designer }
 
 with test_tabs
@@ -23,8 +23,7 @@ fn tab_to(tab: BrowserTab, control: Str) {
 
 test "Ledge is designed by keyboard alone, sets off no shortcut, and is there after a reload" {
   set_time_limit(120s)
-  tab = open_tab("/")
-  tab.set_frame_rate(4)
+  tab = open_page()
   tab_to(tab, "Free play")
   tab.press("end")
   for (control, text) in [

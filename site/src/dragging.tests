@@ -1,6 +1,6 @@
-import test_tabs { BrowserTab, css, open_blank_tab, wait }
+import test_tabs { BrowserTab, css, wait }
 import ./design { Aim, Slab, changed, first_design, ledge, stack_of }
-import ./page { color_at, pixels, point_at, ticked_tabs }
+import ./page { color_at, open_touch_screen, pixels, point_at, ticked_tabs }
 import ./studio { kept, open_designer }
 
 with test_tabs
@@ -75,10 +75,7 @@ test "a tap, a slip of the hand or a drag against a limit changes nothing, and k
 }
 
 test "a second finger does nothing, and a touch that's canceled over the bin removes nothing" {
-  tab = open_blank_tab()
-  tab.add_touch_screen()
-  tab.visit("/")
-  tab.set_frame_rate(4)
+  tab = open_touch_screen(1280, 800)
   tab.click("My block")
   tab.click("Add a layer")
   tab.finger_down(css("canvas"), pixels(tab, 260.0), pixels(tab, 184.0))

@@ -1,5 +1,7 @@
-import test_tabs { BrowserTab, css, open_blank_tab, wait }
-import ./page { color_at, ledger, open_lab, pixels, point_at, settings, shows_thumb }
+import test_tabs { BrowserTab, css, wait }
+import ./page {
+  color_at, ledger, open_lab, open_touch_screen, pixels, point_at, settings, shows_thumb,
+}
 
 with test_tabs
 
@@ -45,10 +47,7 @@ test "the thumb follows the pointer while it's down" {
 }
 
 test "two fingers work the thumb and a paddle at once, and a canceled touch lets go" {
-  tab = open_blank_tab()
-  tab.add_touch_screen()
-  tab.visit("/")
-  tab.set_frame_rate(4)
+  tab = open_touch_screen(1280, 800)
   tab.finger_down(css("canvas"), pixels(tab, 240.0), pixels(tab, 220.0))
   tab.finger_down(css("canvas"), pixels(tab, 480.0), pixels(tab, 150.0), finger: 2)
   tab.finger_move(css("canvas"), pixels(tab, 467.0), pixels(tab, 150.0), finger: 2)
@@ -61,10 +60,7 @@ test "two fingers work the thumb and a paddle at once, and a canceled touch lets
 }
 
 test "a second finger on a part that's already held does nothing" {
-  tab = open_blank_tab()
-  tab.add_touch_screen()
-  tab.visit("/")
-  tab.set_frame_rate(4)
+  tab = open_touch_screen(1280, 800)
   for (finger, x, y) in [(1, 240.0, 220.0), (2, 300.0, 220.0), (3, 40.0, 150.0), (4, 40.0, 250.0)] {
     tab.finger_down(css("canvas"), pixels(tab, x), pixels(tab, y), finger: finger)
   }

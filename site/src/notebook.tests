@@ -1,7 +1,7 @@
 import test_tabs { css, wait }
 import ./page {
   brief, caption, color_at, give_shots, goal_text, ledger, open_lab, point_at, settings,
-  shows_syrup,
+  shows_syrup, ticked_tabs,
 }
 
 with test_tabs
@@ -23,7 +23,7 @@ test "a miss scores nothing, a hit solves the experiment, and that's remembered"
   expect tab.texts(css(".brief h2")) == ["Thumb"] and ledger(tab, "syrup") == ["0", "0", "0"]
 
   tab.reload()
-  expect tab.texts(css("[role=tab]:has(.solved)")) == ["Steer (solved)"]
+  expect ticked_tabs(tab) == ["Steer (solved)"]
 }
 
 test "the flags stand at the ends of the stretch that counts" {
@@ -41,7 +41,7 @@ test "wasting the syringe says so, and a fresh block starts over even while Inje
   tab.pointer_down()
   wait(14s)
   expect tab.is_disabled("Inject") and tab.has_text(css(".brief"), "isn’t enough left")
-  expect tab.count(css("[role=tab]:has(.solved)")) == 0
+  expect ticked_tabs(tab).is_empty()
   tab.press_in("Fresh block", "enter")
   wait(1s)
   expect ledger(tab, "syrup") == ["0", "0", "0"]

@@ -2,14 +2,15 @@ import json
 import test_tabs { BrowserTab, css, open_blank_tab, open_tab, role, wait }
 import ./design { Draft, Setup, changed, first_design, ledge, stack_of }
 import ./experiment { Experiment }
-import ./page { brief, give_shots, ledger, point_at, settings, shows_thumb, ticked_tabs }
+import ./page {
+  brief, give_shots, ledger, load, open_page, point_at, selected_tab, settings, shows_thumb,
+  ticked_tabs,
+}
 import ./studio { kept, open_designer }
 
 with test_tabs
 
 fn address_of(draft: Draft) -> Text { "/#{fragment_for(draft)}" }
-
-fn selected_tab(tab: BrowserTab) -> List<Text> { tab.texts(css("[role=tab][aria-selected=true]")) }
 
 fn all_that_is_saved(tab: BrowserTab) -> List<Text?> {
   tab.stored_keys(:local).map(key => tab.stored(:local, key))
@@ -30,8 +31,7 @@ test "a copied link opens in another browser, ready to play, and playing it save
   tab.store(:local, "notebook", `{"solved":["steer"]}`)
   tab.store(:local, "design", studio.saved_text(their_design, true))
   saved = all_that_is_saved(tab)
-  tab.visit(address_of(ledge))
-  tab.set_frame_rate(4)
+  load(tab, address: address_of(ledge))
   expect selected_tab(tab) == ["Ledge"] and brief(tab) == ledge.question
   expect ledger(tab, "syrup") == ["0", "0", "0"] and tab.is_visible("120 in the syringe")
   for key in ["a", "d", "s", "w"] {
@@ -110,8 +110,7 @@ test "a link that's cut short, can't be read or breaks a limit is refused, and t
 }
 
 test "an address that's changed without a reload opens or is refused in the same way" {
-  tab = open_tab("/")
-  tab.set_frame_rate(4)
+  tab = open_page()
   tab.click("See the stress")
   expect not tab.is_visible("That link couldn’t be opened.")
   tab.visit(address_of(ledge))

@@ -1,7 +1,9 @@
 import json
 import test_tabs { BrowserTab, css, open_blank_tab, wait }
 import ./design { changed, ledge, stack_of }
-import ./page { brief, caption, color_at, give_shots, ledger, settings, shows_syrup, ticked_tabs }
+import ./page {
+  brief, caption, color_at, give_shots, goal_text, ledger, load, settings, shows_syrup, ticked_tabs,
+}
 
 with test_tabs
 
@@ -10,8 +12,7 @@ fn open_with_saved(text: Str) -> BrowserTab {
   tab = open_blank_tab()
   tab.store(:local, "notebook", `{"solved":["steer"]}`)
   tab.store(:local, "design", text)
-  tab.visit("/")
-  tab.set_frame_rate(4)
+  load(tab)
   tab
 }
 
@@ -48,7 +49,7 @@ test "a design plays like any experiment, and reaching its goal ticks the tab fo
   give_shots(tab, 4)
   wait(50s)
   expect ledger(tab, "syrup") == ["120", "0", "120"] and ledger(tab, "glitter") == ["60", "0", "60"]
-  expect tab.texts(css(".goal span")) == ["Flecks between flags: 60 (goal 40)"]
+  expect goal_text(tab) == ["Flecks between flags: 60 (goal 40)"]
   expect tab.is_visible("Solved.") and not tab.is_visible("Next")
   expect ticked_tabs(tab) == ["Steer (solved)", "My block (solved)"]
   tab.reload()
