@@ -1,7 +1,7 @@
 import test_tabs { BrowserTab, TestColor, becomes_true, css, open_tab, wait }
-import ./geometry { Vector, xy }
+import ./geometry { Vector }
 import ./page {
-  color_at, gauge, give_shots, ledger, open_lab, open_page, pixels, point_at, shows_syrup,
+  cm, color_at, gauge, give_shots, ledger, open_lab, open_page, pixels, point_at, shows_syrup,
 }
 
 with test_tabs
@@ -9,17 +9,17 @@ with test_tabs
 test "the page opens on a crack that's already rising, and has been counted" {
   tab = open_tab("/")
   wait(100ms)
-  expect tab.is_visible("Rising.") and shows_syrup(tab, 210.0, 245.0)
+  expect tab.is_visible("Rising.") and shows_syrup(tab, cm(15.0, 5.9))
   expect ledger(tab, "syrup") == ["60", "60", "0"]
 }
 
 test "a shot shows as a red crack above the needle" {
   tab = open_lab()
   wait(1s)
-  expect not shows_syrup(tab, 210.0, 260.0)
+  expect not shows_syrup(tab, cm(15.0, 4.4))
   tab.click("Inject")
   wait(1.5s)
-  expect shows_syrup(tab, 210.0, 260.0)
+  expect shows_syrup(tab, cm(15.0, 4.4))
 }
 
 test "the count follows two shots from the syringe, through the block and out of the top" {
@@ -29,10 +29,10 @@ test "the count follows two shots from the syringe, through the block and out of
   wait(3s)
   expect ledger(tab, "syrup") == ["60", "60", "0"] and ledger(tab, "glitter") == ["30", "30", "0"]
   expect tab.texts(css(".account h2 span")) == ["1140 in the syringe", "570 in the syringe"]
-  expect not shows_syrup(tab, 206.0, 60.0)
+  expect not shows_syrup(tab, cm(14.6, 24.4))
   wait(10s)
   expect ledger(tab, "syrup") == ["60", "0", "60"] and ledger(tab, "glitter") == ["30", "0", "30"]
-  expect shows_syrup(tab, 206.0, 60.0)
+  expect shows_syrup(tab, cm(14.6, 24.4))
 }
 
 test "the figures on the page add up at every frame of a shot" {
@@ -58,12 +58,12 @@ test "the figures on the page add up at every frame of a shot" {
 test "holding the button or the syringe goes on injecting until it's let go" {
   tab = open_lab()
   wait(500ms)
-  if each(true, false) { tab.hover("Inject") } else { point_at(tab, 320.0, 356.0) }
+  if each(true, false) { tab.hover("Inject") } else { point_at(tab, cm(26.0, -5.2)) }
   tab.pointer_down()
   wait(3s)
 
   // The pointer has slipped off by the time it's lifted.
-  point_at(tab, 260.0, 150.0)
+  point_at(tab, cm(20.0, 15.4))
   tab.pointer_up()
   wait(2s)
   expect ledger(tab, "syrup")[0] == "90"
@@ -112,7 +112,7 @@ test "the caption and the gauge say that a thumb has pinned a crack, until it li
   tab = open_lab()
   tab.click("Diamonds")
   tab.double_click("Inject")
-  point_at(tab, 140.0, 184.0)
+  point_at(tab, cm(8.0, 12.0))
   tab.pointer_down()
   wait(12s)
   for _ in 0..8 {
@@ -164,13 +164,13 @@ test "polarized light shows a resting block as dim, and a squeezed one in color"
   tab = open_lab()
   tab.click("See the stress")
   wait(500ms)
-  expect color_at(tab, 160.0, 220.0).r < 130
+  expect color_at(tab, cm(10.0, 8.4)).r < 130
 
   // Both paddles at 70% leave a contrast of about 27, which is orange.
   tab.type("Left paddle", "70")
   tab.type("Right paddle", "70")
   wait(5s)
-  squeezed = color_at(tab, 160.0, 220.0)
+  squeezed = color_at(tab, cm(10.0, 8.4))
   expect squeezed.r > 160 and squeezed.b < 70
 }
 
@@ -194,7 +194,7 @@ test "a jiggle moves the top of the block, unless less motion has been asked for
   var has_moved = false
   for _ in 0..10 {
     wait(50ms)
-    has_moved = has_moved or color_at(tab, 260.0, 49.0).r > 180
+    has_moved = has_moved or color_at(tab, cm(20.0, 25.5)).r > 180
   }
 
   expect has_moved != is_reduced
@@ -222,7 +222,7 @@ test "the syringe shows when the canvas opens at a browser's default width of 30
   tab = open_page(width: 319, height: 720)
   wait(500ms)
   expect tab.bounding_box(css("canvas")).width.round() == 300.0
-  expect shows_syrup(tab, 298.0, 360.0)
+  expect shows_syrup(tab, cm(23.8, -5.6))
 }
 
 // Whether the canvas has a pixel for each of the screen's, both across and down.
@@ -271,7 +271,7 @@ test "the bars are as long as their numbers say" {
 // The colors at 100 points along a line in the picture.
 fn colors_along(tab: BrowserTab, from: Vector, to: Vector) -> List<TestColor> {
   points = List.filled_by(100, i => from.mix(to, F64(i) / 100.0))
-  points.map(point => color_at(tab, point.x, point.y))
+  points.map(point => color_at(tab, point))
 }
 
 test "glitter rides in the crack, and a fresh block has none left on top" {
@@ -280,12 +280,12 @@ test "glitter rides in the crack, and a fresh block has none left on top" {
   tab.set_reduced_motion(true)
   tab.double_click("Inject")
   wait(2.5s)
-  down_the_crack = colors_along(tab, xy(210.5, 228.0), xy(210.5, 258.0))
+  down_the_crack = colors_along(tab, cm(15.05, 7.6), cm(15.05, 4.6))
   expect 3 <= down_the_crack.count(color => color.g > 110) <= 50
 
-  bare_top = colors_along(tab, xy(190.0, 60.0), xy(230.0, 60.0))
+  bare_top = colors_along(tab, cm(13.0, 24.4), cm(17.0, 24.4))
   wait(12s)
   tab.click("Fresh block")
   wait(500ms)
-  expect colors_along(tab, xy(190.0, 60.0), xy(230.0, 60.0)) == bare_top
+  expect colors_along(tab, cm(13.0, 24.4), cm(17.0, 24.4)) == bare_top
 }

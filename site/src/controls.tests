@@ -2,21 +2,22 @@
 import test_tabs { BrowserTab, becomes_true, css, role, wait }
 import ./design { Aim, Design, Locks, Setup, changed, first_design }
 import ./page {
-  brief, caption, color_at, give_shots, goal_text, ledger, open_lab, open_touch_screen, pixels,
-  point_at, scrolled, settings, shows_syrup, shows_thumb, ticked_tabs,
+  brief, caption, cm, color_at, drag_between, give_shots, goal_text, ledger, open_lab,
+  open_touch_screen, point_at, put_finger, scrolled, settings, shows_syrup, shows_thumb,
+  ticked_tabs,
 }
 import ./studio { kept, open_designer }
 
 with test_tabs
 
-// Whether there's a mound at a place on top, which is in millimeters from the block's left side.
-fn shows_mound(tab: BrowserTab, x: F64) -> Bool { shows_syrup(tab, 60.0 + x, 60.0) }
+// Whether there's a mound at a place on top.
+fn shows_mound(tab: BrowserTab, x: F64) -> Bool { shows_syrup(tab, cm(x, 24.4)) }
 
 // Whether a line that's upright at `x` stands out from the gelatin on both sides, in the view that
 // the page has. This looks low down, where a crack has hardly left the needle's line.
 fn shows_scar(tab: BrowserTab, x: F64) -> Bool {
-  redness = [-4.0, -0.6, 0.0, 0.6, 4.0].map(offset => {
-    color = color_at(tab, 60.0 + x + offset, 285.0)
+  redness = [-0.4, -0.06, 0.0, 0.06, 0.4].map(offset => {
+    color = color_at(tab, cm(x + offset, 1.9))
     color.r - color.g
   })
 
@@ -38,10 +39,10 @@ fn open_after_one_shot() -> BrowserTab {
   expect tab.is_disabled("Heal")
   give_shots(tab, 1)
   wait(50s)
-  expect shows_mound(tab, 152.0) and not tab.is_disabled("Heal")
+  expect shows_mound(tab, 15.2) and not tab.is_disabled("Heal")
   tab.type("Right paddle", "25")
   wait(1s)
-  expect shows_scar_in_each_view(tab, 150.0) == [true, true]
+  expect shows_scar_in_each_view(tab, 15.0) == [true, true]
   expect caption(tab) == "All out. The cracks have closed, but the next one may follow a scar."
   tab
 }
@@ -52,12 +53,12 @@ test "Heal clears a scar and nothing else, so that a second shot leaves a mound 
   tab.click("Heal")
   expect caption(tab)
     == "Healed. The gelatin has knit together, so the next shot meets it unbroken."
-  expect tab.is_disabled("Heal") and shows_scar_in_each_view(tab, 150.0) == [false, false]
-  expect shows_mound(tab, 152.0) and settings(tab) == ["at rest", "25% in", "15.0 cm"]
+  expect tab.is_disabled("Heal") and shows_scar_in_each_view(tab, 15.0) == [false, false]
+  expect shows_mound(tab, 15.2) and settings(tab) == ["at rest", "25% in", "15.0 cm"]
 
   give_shots(tab, 1)
   wait(50s)
-  expect [152.0, 204.0, 256.0].map(x => shows_mound(tab, x)) == [true, false, true]
+  expect [15.2, 20.4, 25.6].map(x => shows_mound(tab, x)) == [true, false, true]
   expect ledger(tab, "syrup") == ["60", "0", "60"] and ledger(tab, "glitter") == ["30", "0", "30"]
   expect tab.is_visible("1140 in the syringe")
 }
@@ -67,7 +68,7 @@ test "without healing, the second shot comes out where the first did" {
   tab = open_after_one_shot()
   give_shots(tab, 1)
   wait(50s)
-  expect shows_mound(tab, 152.0) and not shows_mound(tab, 256.0)
+  expect shows_mound(tab, 15.2) and not shows_mound(tab, 25.6)
   expect ledger(tab, "syrup") == ["60", "0", "60"]
 }
 
@@ -95,12 +96,12 @@ test "in Scars, a shot's own scar heals, and the four old ones are still there t
   set_time_limit(120s)
   tab = open_lab()
   tab.click("Scars")
-  feet = [40.0, 70.0, 115.0, 165.0, 360.0]
+  feet = [4.0, 7.0, 11.5, 16.5, 36.0]
   expect tab.is_disabled("Heal")
   tab.type("Needle", "40")
   give_shots(tab, 1)
   wait(50s)
-  expect shows_mound(tab, 42.0) and feet.all(x => shows_scar(tab, x))
+  expect shows_mound(tab, 4.2) and feet.all(x => shows_scar(tab, x))
   tab.click("Heal")
   wait(500ms)
   expect feet.map(x => shows_scar(tab, x)) == [false, true, true, true, true]
@@ -109,7 +110,7 @@ test "in Scars, a shot's own scar heals, and the four old ones are still there t
   tab.type("Needle", "115")
   give_shots(tab, 1)
   wait(50s)
-  expect shows_mound(tab, 245.0) and ticked_tabs(tab) == ["Scars (solved)"]
+  expect shows_mound(tab, 24.5) and ticked_tabs(tab) == ["Scars (solved)"]
 }
 
 const all_locked: Design = changed(first_design, it => it.setup = Setup {
@@ -135,19 +136,16 @@ test "a design heals with every tool locked and its syringe empty, but not while
   tab.click("Heal")
   wait(500ms)
   expect tab.is_disabled("Heal") and goal_text(tab) == ["Flecks between flags: 15 (goal 30)"]
-  point_at(tab, 210.0, 327.0)
-  tab.pointer_down()
-  point_at(tab, 250.0, 327.0)
-  tab.pointer_up()
+  drag_between(tab, cm(15.0, -2.3), cm(19.0, -2.3))
   expect tab.is_disabled("Needle") and tab.value("Needle") == "150"
 
   give_shots(tab, 1)
   wait(50s)
-  expect goal_text(tab) == ["Flecks between flags: 30 (goal 30)"] and shows_scar(tab, 150.0)
+  expect goal_text(tab) == ["Flecks between flags: 30 (goal 30)"] and shows_scar(tab, 15.0)
   tab.click("Heal")
   wait(500ms)
   expect caption(tab) == "Healed. The gelatin has knit together, and the syringe is empty."
-  expect not shows_scar(tab, 150.0) and ticked_tabs(tab) == ["Steer (solved)", "My block (solved)"]
+  expect not shows_scar(tab, 15.0) and ticked_tabs(tab) == ["Steer (solved)", "My block (solved)"]
 }
 
 test "a lost goal stays lost after healing, and a sill that has drained keeps its record" {
@@ -169,14 +167,14 @@ test "H takes neither the thumb nor the plunger out of a hand" {
   tab = open_lab()
   tab.click("Inject")
   wait(15s)
-  point_at(tab, 140.0, 220.0)
+  point_at(tab, cm(8.0, 8.4))
   tab.pointer_down()
   tab.key_down("i")
   wait(500ms)
   tab.press("h")
   expect tab.is_disabled("Heal")
   wait(1.5s)
-  expect shows_thumb(tab, 140.0, 220.0) and ledger(tab, "syrup")[0] == "90"
+  expect shows_thumb(tab, cm(8.0, 8.4)) and ledger(tab, "syrup")[0] == "90"
 }
 
 const lid_caption = "Pooled. More syrup feeds a sill, and a hard stretch can break its roof."
@@ -187,11 +185,11 @@ test "a sill stays open and counted when its scar heals, and the caption says wh
   tab.click("Lid")
   tab.click("Inject")
   wait(15s)
-  expect caption(tab) == lid_caption and shows_scar(tab, 200.0)
+  expect caption(tab) == lid_caption and shows_scar(tab, 20.0)
   tab.press("h")
   wait(3s)
   expect caption(tab) == "Pooled. A crack can’t heal while there’s syrup in it."
-  expect shows_syrup(tab, 260.0, 147.0) and not shows_scar(tab, 200.0)
+  expect shows_syrup(tab, cm(20.0, 15.7)) and not shows_scar(tab, 20.0)
   expect ledger(tab, "syrup") == ["30", "30", "0"] and ledger(tab, "glitter") == ["15", "15", "0"]
 
   // There's nothing left that would heal, so H does nothing.
@@ -236,11 +234,6 @@ test "the four buttons fit their panel at any width, and can be read and tapped"
   expect tab.is_visible("Healed.")
 }
 
-// The place is in the picture's millimeters.
-fn hold_finger(tab: BrowserTab, x: F64, y: F64) {
-  tab.finger_down(css("canvas"), pixels(tab, x), pixels(tab, y))
-}
-
 fn tap_with_second_finger(tab: BrowserTab, name: Str) {
   tab.finger_down(name, 20.0, 20.0, finger: 2)
   tab.finger_up(finger: 2)
@@ -253,11 +246,11 @@ test "a second finger heals and relaxes the block, and the thumb stays down" {
   tab.tap("Inject")
   wait(50s)
   tab.type("Right paddle", "25")
-  hold_finger(tab, 300.0, 220.0)
+  put_finger(tab, cm(24.0, 8.4))
   for name in ["Heal", "Relax"] { tap_with_second_finger(tab, name) }
   wait(1s)
   expect tab.is_visible("Healed.") and settings(tab)[..2] == ["at rest", "at rest"]
-  expect shows_thumb(tab, 300.0, 220.0)
+  expect shows_thumb(tab, cm(24.0, 8.4))
 }
 
 test "a second finger jiggles a stalled crack loose" {
@@ -266,7 +259,7 @@ test "a second finger jiggles a stalled crack loose" {
   tab.tap("Shake")
   tab.tap("Inject")
   wait(10s)
-  hold_finger(tab, 450.0, 298.0)
+  put_finger(tab, cm(39.0, 0.6))
   wait(3s)
   expect tab.is_visible("Stalled.")
   tap_with_second_finger(tab, "Jiggle")
@@ -296,7 +289,7 @@ fn open_with_work_to_do() -> BrowserTab {
 // Whether the top of the block leaps up within half a second, as it does after a jiggle.
 fn is_ringing(tab: BrowserTab) -> Bool {
   tab.set_frame_rate(20)
-  has_leapt = becomes_true(500ms, () => color_at(tab, 260.0, 49.0).r > 180)
+  has_leapt = becomes_true(500ms, () => color_at(tab, cm(20.0, 25.5)).r > 180)
   tab.set_frame_rate(4)
   has_leapt
 }
@@ -323,8 +316,7 @@ test "every button takes a tap and no swipe from a second finger, whatever the f
   tab = open_with_work_to_do()
 
   // These are the gelatin, a paddle, the needle and the bare room.
-  (x, y) = each((400.0, 270.0), (40.0, 150.0), (210.0, 327.0), (260.0, 10.0))
-  hold_finger(tab, x, y)
+  put_finger(tab, each(cm(34.0, 3.4), cm(-2.0, 15.4), cm(15.0, -2.3), cm(20.0, 29.4)))
   wait(2s)
   for name in buttons(tab) {
     // Inject acts as soon as it's touched. This swipe ends where it began.
@@ -371,7 +363,7 @@ test "a crack that the arrow keys have pinned stays pinned through a click on He
   tab.click("Heal")
   wait(15s)
   expect tab.is_visible("Pinned.") and ledger(tab, "syrup") == ["60", "60", "0"]
-  expect tab.is_disabled("Heal") and shows_thumb(tab, 210.0, 154.0)
+  expect tab.is_disabled("Heal") and shows_thumb(tab, cm(15.0, 15.0))
   tab.press("escape")
   wait(15s)
   expect ledger(tab, "syrup") == ["60", "0", "60"]
@@ -396,22 +388,22 @@ test "no button lifts the arrow keys' thumb, dimmed or not, and the keys go on w
   tab.focus(css("canvas"))
   for key in List.filled(10, "left") { tab.press(key) }
   wait(2s)
-  var x = 160.0
+  var x = 10.0
   for name in buttons(tab) {
     press_by(tab, name, by_touch)
     expect has_acted(tab, name)
     press_by(tab, name, by_touch)
     wait(3s)
-    expect shows_thumb(tab, x, 184.0)
+    expect shows_thumb(tab, cm(x, 12.0))
     for _ in 0..5 { tab.press("right") }
-    x += 50.0
+    x += 5.0
     wait(3s)
-    expect shows_thumb(tab, x, 184.0)
+    expect shows_thumb(tab, cm(x, 12.0))
   }
 
   tab.press(each("escape", "tab"))
   wait(500ms)
-  expect not shows_thumb(tab, x, 184.0)
+  expect not shows_thumb(tab, cm(x, 12.0))
 }
 
 test "Escape lifts the thumb even while a button shows its tooltip" {
@@ -421,10 +413,10 @@ test "Escape lifts the thumb even while a button shows its tooltip" {
   tab.click("Jiggle")
   tab.hover("Heal")
   wait(3s)
-  expect tab.is_visible(role(:tooltip)) and shows_thumb(tab, 250.0, 184.0)
+  expect tab.is_visible(role(:tooltip)) and shows_thumb(tab, cm(19.0, 12.0))
   tab.press("escape")
   wait(500ms)
-  expect not shows_thumb(tab, 250.0, 184.0)
+  expect not shows_thumb(tab, cm(19.0, 12.0))
 }
 
 test "with no thumb down, a click gives a button the focus as usual" {

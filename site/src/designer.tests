@@ -1,6 +1,6 @@
 import test_tabs { BrowserTab, css, wait }
 import ./design { Draft, changed, first_design, ledge, stack_of }
-import ./page { brief, ledger, open_page, pixels, scrolled, ticked_tabs }
+import ./page { brief, cm, ledger, open_page, pixels, scrolled, ticked_tabs }
 import ./studio { kept, open_designer }
 
 with test_tabs
@@ -204,8 +204,8 @@ test "the second half of a double tap on a bin doesn't drag a layer that has com
   tab.finger_down("Remove layer 6", 1.0, 1.0)
   tab.finger_up()
 
-  // The highest layer that is left is 174 mm down the picture.
-  layer_y = pixels(tab, 174.0)
+  // The highest layer that is left is 13 cm up.
+  layer_y = pixels(tab, cm(0.0, 13.0)).y
   tab.scroll_by(css("html"), 0.0, tab.bounding_box(css("canvas")).y + layer_y - bin.y)
   x = bin.x - tab.bounding_box(css("canvas")).x
   is_later = each(false, true)

@@ -1,23 +1,17 @@
-import test_tabs { BrowserTab, css, wait }
+import test_tabs { wait }
 import ./page {
-  color_at, ledger, open_lab, open_touch_screen, pixels, point_at, settings, shows_thumb,
+  cm, color_at, drag_between, ledger, move_finger, open_lab, open_touch_screen, point_at,
+  put_finger, settings, shows_thumb,
 }
 
 with test_tabs
 
-fn drag_across(tab: BrowserTab, from: F64, to: F64, y: F64) {
-  point_at(tab, from, y)
-  tab.pointer_down()
-  point_at(tab, to, y)
-  tab.pointer_up()
-}
-
 test "the paddles and the needle stay where they're dragged, up to their stops" {
   tab = open_lab()
-  drag_across(tab, 40.0, 53.0, 150.0)
-  drag_across(tab, 480.0, 515.0, 150.0)
-  drag_across(tab, 210.0, 5.0, 327.0)
-  point_at(tab, 260.0, 150.0)
+  drag_between(tab, cm(-2.0, 15.4), cm(-0.7, 15.4))
+  drag_between(tab, cm(42.0, 15.4), cm(45.5, 15.4))
+  drag_between(tab, cm(15.0, -2.3), cm(-5.5, -2.3))
+  point_at(tab, cm(20.0, 15.4))
   expect settings(tab) == ["50% in", "100% out", "2.0 cm"]
   tab.click("Relax")
   expect settings(tab) == ["at rest", "at rest", "2.0 cm"] and tab.is_disabled("Relax")
@@ -26,49 +20,49 @@ test "the paddles and the needle stay where they're dragged, up to their stops" 
 test "a paddle that's pushed in moves the side of the block" {
   tab = open_lab()
   wait(500ms)
-  expect color_at(tab, 66.0, 82.0).r > 200
+  expect color_at(tab, cm(0.6, 22.2)).r > 200
   tab.type("Left paddle", "100")
   wait(3s)
-  expect color_at(tab, 66.0, 82.0).r < 100
+  expect color_at(tab, cm(0.6, 22.2)).r < 100
 }
 
 test "the thumb follows the pointer while it's down" {
   tab = open_lab()
-  point_at(tab, 240.0, 220.0)
+  point_at(tab, cm(18.0, 8.4))
   tab.pointer_down()
   wait(500ms)
-  expect shows_thumb(tab, 240.0, 220.0)
-  point_at(tab, 300.0, 220.0)
+  expect shows_thumb(tab, cm(18.0, 8.4))
+  point_at(tab, cm(24.0, 8.4))
   wait(500ms)
-  expect shows_thumb(tab, 300.0, 220.0) and not shows_thumb(tab, 240.0, 220.0)
+  expect shows_thumb(tab, cm(24.0, 8.4)) and not shows_thumb(tab, cm(18.0, 8.4))
   tab.pointer_up()
   wait(500ms)
-  expect not shows_thumb(tab, 300.0, 220.0)
+  expect not shows_thumb(tab, cm(24.0, 8.4))
 }
 
 test "two fingers work the thumb and a paddle at once, and a canceled touch lets go" {
   tab = open_touch_screen(1280, 800)
-  tab.finger_down(css("canvas"), pixels(tab, 240.0), pixels(tab, 220.0))
-  tab.finger_down(css("canvas"), pixels(tab, 480.0), pixels(tab, 150.0), finger: 2)
-  tab.finger_move(css("canvas"), pixels(tab, 467.0), pixels(tab, 150.0), finger: 2)
+  put_finger(tab, cm(18.0, 8.4))
+  put_finger(tab, cm(42.0, 15.4), finger: 2)
+  move_finger(tab, cm(40.7, 15.4), finger: 2)
   tab.finger_up(finger: 2)
   wait(500ms)
-  expect shows_thumb(tab, 240.0, 220.0) and settings(tab)[1] == "50% in"
+  expect shows_thumb(tab, cm(18.0, 8.4)) and settings(tab)[1] == "50% in"
   tab.cancel_touch()
   wait(500ms)
-  expect not shows_thumb(tab, 240.0, 220.0)
+  expect not shows_thumb(tab, cm(18.0, 8.4))
 }
 
 test "a second finger on a part that's already held does nothing" {
   tab = open_touch_screen(1280, 800)
-  for (finger, x, y) in [(1, 240.0, 220.0), (2, 300.0, 220.0), (3, 40.0, 150.0), (4, 40.0, 250.0)] {
-    tab.finger_down(css("canvas"), pixels(tab, x), pixels(tab, y), finger: finger)
+  for at, place in [cm(18.0, 8.4), cm(24.0, 8.4), cm(-2.0, 15.4), cm(-2.0, 5.4)] {
+    put_finger(tab, place, finger: at + 1)
   }
 
-  tab.finger_move(css("canvas"), pixels(tab, 53.0), pixels(tab, 250.0), finger: 4)
+  move_finger(tab, cm(-0.7, 5.4), finger: 4)
   tab.finger_up(finger: 2)
   wait(500ms)
-  expect shows_thumb(tab, 240.0, 220.0) and settings(tab)[0] == "at rest"
+  expect shows_thumb(tab, cm(18.0, 8.4)) and settings(tab)[0] == "at rest"
 }
 
 test "the plunger stays down until both the button and the I key have let go" {
@@ -87,12 +81,12 @@ test "the plunger stays down until both the button and the I key have let go" {
 
 test "a thumb that a pointer holds stays down through Escape, or when the focus leaves" {
   tab = open_lab()
-  point_at(tab, 240.0, 220.0)
+  point_at(tab, cm(18.0, 8.4))
   tab.pointer_down()
   tab.press(each("tab", "escape"))
   wait(500ms)
-  expect shows_thumb(tab, 240.0, 220.0)
+  expect shows_thumb(tab, cm(18.0, 8.4))
   tab.pointer_up()
   wait(500ms)
-  expect not shows_thumb(tab, 240.0, 220.0)
+  expect not shows_thumb(tab, cm(18.0, 8.4))
 }

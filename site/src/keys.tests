@@ -1,5 +1,5 @@
 import test_tabs { css, role, wait }
-import ./page { ledger, open_lab, settings, shows_thumb }
+import ./page { cm, ledger, open_lab, settings, shows_thumb }
 
 with test_tabs
 
@@ -38,10 +38,10 @@ test "the arrow keys move a thumb, which lifts on Escape or when the focus leave
   tab.focus(css("canvas"))
   for key in ["left", "left", "down"] { tab.press(key) }
   wait(500ms)
-  expect shows_thumb(tab, 240.0, 194.0)
+  expect shows_thumb(tab, cm(18.0, 11.0))
   tab.press(each("escape", "tab"))
   wait(500ms)
-  expect not shows_thumb(tab, 240.0, 194.0)
+  expect not shows_thumb(tab, cm(18.0, 11.0))
 }
 
 test "the arrow keys put no thumb down where it's locked" {
@@ -50,7 +50,7 @@ test "the arrow keys put no thumb down where it's locked" {
   tab.focus(css("canvas"))
   for key in ["left", "left", "down"] { tab.press(key) }
   wait(500ms)
-  expect not shows_thumb(tab, 240.0, 194.0)
+  expect not shows_thumb(tab, cm(18.0, 11.0))
 }
 
 test "the help lists the keys, and they do nothing while it's open" {

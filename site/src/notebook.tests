@@ -1,6 +1,6 @@
 import test_tabs { css, wait }
 import ./page {
-  brief, caption, color_at, give_shots, goal_text, ledger, open_lab, point_at, settings,
+  brief, caption, cm, color_at, drag_between, give_shots, goal_text, ledger, open_lab, settings,
   shows_syrup, ticked_tabs,
 }
 
@@ -30,7 +30,7 @@ test "the flags stand at the ends of the stretch that counts" {
   tab = open_lab()
   tab.click("Steer")
   wait(500ms)
-  blue = [268.0, 272.0, 328.0, 332.0].map(x => color_at(tab, 60.0 + x, 33.5).b > 200)
+  blue = [26.8, 27.2, 32.8, 33.2].map(x => color_at(tab, cm(x, 27.05)).b > 200)
   expect blue == [true, false, false, true]
 }
 
@@ -53,13 +53,8 @@ test "a locked tool can't be worked in the picture either" {
   tab = open_lab()
   tab.click("Thumb")
   expect settings(tab) == ["locked", "locked", "locked"] and tab.is_disabled("Left paddle")
-  for (x, y) in [(40.0, 150.0), (330.0, 327.0)] {
-    point_at(tab, x, y)
-    tab.pointer_down()
-    point_at(tab, x + 20.0, y)
-    tab.pointer_up()
-  }
-
+  drag_between(tab, cm(-2.0, 15.4), cm(0.0, 15.4))
+  drag_between(tab, cm(27.0, -2.3), cm(29.0, -2.3))
   expect tab.value("Left paddle") == "0" and tab.value("Needle") == "270"
 }
 
@@ -68,10 +63,10 @@ test "choosing the experiment that's already on the bench leaves it alone, and a
   tab.click("Inject")
   wait(2s)
   tab.click("Free play")
-  expect ledger(tab, "syrup")[0] == "30" and color_at(tab, 150.0, 206.0).r > 200
+  expect ledger(tab, "syrup")[0] == "30" and color_at(tab, cm(9.0, 9.8)).r > 200
   tab.click("Layer cake")
   wait(500ms)
-  expect ledger(tab, "syrup")[0] == "0" and color_at(tab, 150.0, 206.0).r < 160
+  expect ledger(tab, "syrup")[0] == "0" and color_at(tab, cm(9.0, 9.8)).r < 160
 }
 
 test "free play says when the syringe has run dry, and its picture empties too" {
@@ -80,8 +75,8 @@ test "free play says when the syringe has run dry, and its picture empties too" 
   tab.key_down("i")
   wait(20s)
 
-  // The barrel holds syrup from 260 to 345, and half has gone.
-  expect shows_syrup(tab, 298.0, 362.0) and not shows_syrup(tab, 310.0, 362.0)
+  // The barrel holds syrup from 20 to 28.5 cm across, and half has gone.
+  expect shows_syrup(tab, cm(23.8, -5.8)) and not shows_syrup(tab, cm(25.0, -5.8))
   expect not tab.has_text(css(".brief"), "The syringe is empty")
   wait(21s)
   expect tab.has_text(css(".brief"), "The syringe is empty") and ledger(tab, "syrup")[0] == "1200"
@@ -93,7 +88,7 @@ test "an old scar is drawn where a crack will follow it" {
   wait(500ms)
 
   // The scar that starts at 36 cm is upright for its first 24 mm.
-  expect color_at(tab, 420.0, 285.0).g < color_at(tab, 416.0, 285.0).g - 20
+  expect color_at(tab, cm(36.0, 1.9)).g < color_at(tab, cm(35.6, 1.9)).g - 20
 }
 
 test "a sill keeps its record after it has drained away" {

@@ -1,7 +1,6 @@
-// Helpers for page tests. Places are in the picture's millimeters, where the block's bottom left
-// corner is at (60, 304).
+// Helpers for page tests.
 import test_tabs { BrowserTab, TestColor, css, open_blank_tab }
-import ./geometry { xy }
+import ./geometry { Vector, xy }
 
 // Loads the page in a tab that has been made ready. With few frames, long waits are quick.
 pub fn load(tab: BrowserTab, address: Str = "/") {
@@ -32,27 +31,60 @@ pub fn open_lab() -> BrowserTab {
 // How far down the page has been scrolled, in pixels.
 pub fn scrolled(tab: BrowserTab) -> F64 { -tab.bounding_box(css("html")).y }
 
-pub fn pixels(tab: BrowserTab, millimeters: F64) -> F64 {
-  millimeters * tab.bounding_box(css("canvas")).width / 520.0
+// The picture's measures are in millimeters from its top left corner. They're written out again
+// here, so that the tests notice if the block moves.
+const picture_width = 520.0
+const block_corner = xy(60.0, 304.0)
+
+// A place in the picture. Tests give it as the page does, in centimeters from the block's bottom
+// left corner. The block is 40 across and 24 up.
+pub fn cm(across: F64, up: F64) -> Vector { block_corner + xy(across, -up) * 10.0 }
+
+// How far a place is from the canvas's top left corner, in pixels.
+pub fn pixels(tab: BrowserTab, place: Vector) -> Vector {
+  place * tab.bounding_box(css("canvas")).width / picture_width
 }
 
-pub fn point_at(tab: BrowserTab, x: F64, y: F64) {
-  tab.point_at(css("canvas"), pixels(tab, x), pixels(tab, y))
+pub fn point_at(tab: BrowserTab, place: Vector) {
+  at = pixels(tab, place)
+  tab.point_at(css("canvas"), at.x, at.y)
 }
 
-pub fn color_at(tab: BrowserTab, x: F64, y: F64) -> TestColor {
-  tab.color_at(css("canvas"), pixels(tab, x), pixels(tab, y))
+// Drags with the mouse, and lets go.
+pub fn drag_between(tab: BrowserTab, from: Vector, to: Vector) {
+  point_at(tab, from)
+  tab.pointer_down()
+  point_at(tab, to)
+  tab.pointer_up()
+}
+
+// The finger stays down until the test lifts it.
+pub fn put_finger(tab: BrowserTab, place: Vector, finger: Int = 1) {
+  at = pixels(tab, place)
+  tab.finger_down(css("canvas"), at.x, at.y, finger: finger)
+}
+
+pub fn move_finger(tab: BrowserTab, place: Vector, finger: Int = 1) {
+  at = pixels(tab, place)
+  tab.finger_move(css("canvas"), at.x, at.y, finger: finger)
+}
+
+pub fn color_at(tab: BrowserTab, place: Vector) -> TestColor {
+  at = pixels(tab, place)
+  tab.color_at(css("canvas"), at.x, at.y)
 }
 
 // Whether there's red syrup within a couple of millimeters.
-pub fn shows_syrup(tab: BrowserTab, x: F64, y: F64) -> Bool {
+pub fn shows_syrup(tab: BrowserTab, place: Vector) -> Bool {
   [xy(0.0, 0.0), xy(-1.2, 1.0), xy(1.2, -1.0)].any(offset => {
-    color = color_at(tab, x + offset.x, y + offset.y)
+    color = color_at(tab, place + offset)
     color.r > 120 and color.g < 70
   })
 }
 
-pub fn shows_thumb(tab: BrowserTab, x: F64, y: F64) -> Bool { color_at(tab, x + 8.0, y).g < 185 }
+pub fn shows_thumb(tab: BrowserTab, place: Vector) -> Bool {
+  color_at(tab, place + xy(8.0, 0.0)).g < 185
+}
 
 // The drops or flecks that have been injected, are inside and have erupted.
 pub fn ledger(tab: BrowserTab, name: Str) -> List<Text> { tab.texts(css(".account.{name} b")) }

@@ -3,7 +3,7 @@ import test_tabs { BrowserTab, css, open_blank_tab, open_tab, role, wait }
 import ./design { Draft, Setup, changed, first_design, ledge, stack_of }
 import ./experiment { Experiment }
 import ./page {
-  brief, give_shots, ledger, load, open_page, point_at, selected_tab, settings, shows_thumb,
+  brief, cm, give_shots, ledger, load, open_page, point_at, selected_tab, settings, shows_thumb,
   ticked_tabs,
 }
 import ./studio { kept, open_designer }
@@ -39,10 +39,10 @@ test "a copied link opens in another browser, ready to play, and playing it save
     expect tab.value("Left paddle") == "0" and tab.value("Right paddle") == "0"
   }
 
-  point_at(tab, 240.0, 220.0)
+  point_at(tab, cm(18.0, 8.4))
   tab.pointer_down()
   wait(500ms)
-  expect not shows_thumb(tab, 240.0, 220.0) and settings(tab) == ["locked", "locked", "15.0 cm"]
+  expect not shows_thumb(tab, cm(18.0, 8.4)) and settings(tab) == ["locked", "locked", "15.0 cm"]
   tab.pointer_up()
 
   for (needle, verdict) in [("350", "glitter missed the flags"), ("200", "Solved.")] {

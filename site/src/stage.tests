@@ -1,7 +1,7 @@
 // How the picture sits on a touch screen, where a finger on it doesn't scroll the page.
 import test_tabs { BrowserTab, css, wait }
 import ./geometry { Vector, xy }
-import ./page { open_touch_screen, pixels, scrolled, settings, shows_thumb }
+import ./page { cm, move_finger, open_touch_screen, put_finger, scrolled, settings, shows_thumb }
 
 with test_tabs
 
@@ -39,12 +39,6 @@ test "on a phone held sideways the whole picture shows, and swipes reach the top
   expect is_in_view(tab, css(".panel > section:last-child"), tall)
 }
 
-// Leaves the finger down. The places are in the picture's millimeters.
-fn slide_finger(tab: BrowserTab, from: Vector, to: Vector) {
-  tab.finger_down(css("canvas"), pixels(tab, from.x), pixels(tab, from.y))
-  tab.finger_move(css("canvas"), pixels(tab, to.x), pixels(tab, to.y))
-}
-
 test "on a phone held sideways a finger works the thumb, a paddle and the needle without scrolling" {
   set_time_limit(120s)
   (width, height) = each((800, 360), (667, 375), (568, 320))
@@ -52,13 +46,16 @@ test "on a phone held sideways a finger works the thumb, a paddle and the needle
   tab.tap("Fresh block")
   center_picture(tab, F64(height))
   before = scrolled(tab)
-  slide_finger(tab, xy(240.0, 280.0), xy(240.0, 200.0))
+  put_finger(tab, cm(18.0, 2.4))
+  move_finger(tab, cm(18.0, 10.4))
   wait(500ms)
-  expect shows_thumb(tab, 240.0, 200.0)
+  expect shows_thumb(tab, cm(18.0, 10.4))
   tab.finger_up()
-  slide_finger(tab, xy(40.0, 250.0), xy(53.0, 150.0))
+  put_finger(tab, cm(-2.0, 5.4))
+  move_finger(tab, cm(-0.7, 15.4))
   tab.finger_up()
-  slide_finger(tab, xy(210.0, 327.0), xy(5.0, 250.0))
+  put_finger(tab, cm(15.0, -2.3))
+  move_finger(tab, cm(-5.5, 5.4))
   tab.finger_up()
   expect settings(tab) == ["50% in", "at rest", "2.0 cm"] and scrolled(tab) == before
 }

@@ -2,7 +2,8 @@ import json
 import test_tabs { BrowserTab, css, open_blank_tab, wait }
 import ./design { changed, ledge, stack_of }
 import ./page {
-  brief, caption, color_at, give_shots, goal_text, ledger, load, settings, shows_syrup, ticked_tabs,
+  brief, caption, cm, color_at, give_shots, goal_text, ledger, load, settings, shows_syrup,
+  ticked_tabs,
 }
 
 with test_tabs
@@ -61,12 +62,12 @@ test "going back to the design throws the run away, even while Inject is held" {
   tab = open_designer(changed(first_design, it => it.setup.drops = 45))
   tab.click("Try it")
   wait(500ms)
-  unscarred = color_at(tab, 210.0, 280.0)
+  unscarred = color_at(tab, cm(15.0, 2.4))
   give_shots(tab, 2)
   wait(50s)
   expect ledger(tab, "syrup") == ["45", "0", "45"] and ledger(tab, "glitter") == ["22", "0", "22"]
   expect caption(tab) == "All out. The cracks have closed, and the syringe is empty."
-  expect shows_syrup(tab, 213.0, 63.0) and color_at(tab, 210.0, 280.0).g < unscarred.g - 20
+  expect shows_syrup(tab, cm(15.3, 24.1)) and color_at(tab, cm(15.0, 2.4)).g < unscarred.g - 20
 
   tab.click("Fresh block")
   tab.hover("Inject")
@@ -76,13 +77,13 @@ test "going back to the design throws the run away, even while Inject is held" {
   tab.press_in("Design", "enter")
   tab.key_down("i")
   wait(1s)
-  expect tab.is_focused("Try it") and not shows_syrup(tab, 210.0, 288.0)
+  expect tab.is_focused("Try it") and not shows_syrup(tab, cm(15.0, 1.6))
   tab.press("enter")
   tab.key_repeat("i")
   wait(2s)
   expect ledger(tab, "syrup") == ["0", "0", "0"] and tab.is_visible("45 in the syringe")
   expect tab.count(css(".pumping")) == 0 and tab.is_visible("Ready.")
-  expect not shows_syrup(tab, 213.0, 63.0) and color_at(tab, 210.0, 280.0).g > unscarred.g - 5
+  expect not shows_syrup(tab, cm(15.3, 24.1)) and color_at(tab, cm(15.0, 2.4)).g > unscarred.g - 5
 }
 
 test "a run keeps its layers when another window changes the design, and doesn't tick the new one" {

@@ -57,7 +57,7 @@ fn Twin.on_top(self) -> List<Vector> { places_on_top(@shape(), @bench.block.vent
 fn shows_glitter(tab: BrowserTab, place: Vector) -> Bool {
   colors = [(255, 247, 209), (255, 216, 77), (255, 255, 255), (174, 241, 255)]
   [xy(0.0, 0.0), xy(0.25, 0.0), xy(-0.25, 0.0), xy(0.0, 0.25), xy(0.0, -0.25)].any(offset => {
-    color = color_at(tab, place.x + offset.x, place.y + offset.y)
+    color = color_at(tab, place + offset)
     colors.has((color.r, color.g, color.b))
   })
 }
