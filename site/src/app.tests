@@ -1,8 +1,6 @@
 import test_tabs { BrowserTab, TestColor, becomes_true, css, open_tab, wait }
 import ./geometry { Vector }
-import ./page {
-  cm, color_at, gauge, give_shots, ledger, open_lab, open_page, pixels, point_at, shows_syrup,
-}
+import ./page { cm, color_at, gauge, give_shots, ledger, open_lab, open_page, pixels, point_at, shows_syrup }
 
 with test_tabs
 

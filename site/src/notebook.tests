@@ -1,8 +1,5 @@
 import test_tabs { css, wait }
-import ./page {
-  brief, caption, cm, color_at, drag_between, give_shots, goal_text, ledger, open_lab, settings,
-  shows_syrup, ticked_tabs,
-}
+import ./page { brief, caption, cm, color_at, drag_between, give_shots, goal_text, ledger, open_lab, settings, shows_syrup, ticked_tabs }
 
 with test_tabs
 

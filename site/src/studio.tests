@@ -1,10 +1,7 @@
 import json
 import test_tabs { BrowserTab, css, open_blank_tab, wait }
 import ./design { changed, ledge, stack_of }
-import ./page {
-  brief, caption, cm, color_at, give_shots, goal_text, ledger, load, settings, shows_syrup,
-  ticked_tabs,
-}
+import ./page { brief, caption, cm, color_at, give_shots, goal_text, ledger, load, settings, shows_syrup, ticked_tabs }
 
 with test_tabs
 
