@@ -1,6 +1,9 @@
 import test_tabs { BrowserTab, TestColor, becomes_true, css, open_tab, wait }
 import ./geometry { Vector }
-import ./page { cm, color_at, gauge, give_shots, ledger, open_lab, open_page, pixels, point_at, shows_syrup }
+import ./page {
+  cm, color_at, gauge, give_shots, ledger, open_lab, open_page, pixels, point_at, press_times,
+  shows_syrup,
+}
 
 with test_tabs
 
@@ -96,6 +99,37 @@ test "the gauge and the caption follow a crack that a squeeze brings to a stop" 
   expect tab.is_visible("Stalled.") and tab.is_visible("the gelatin holds")
 }
 
+test "the caption follows two shots round the layers of Steps, and out of the top" {
+  set_time_limit(120s)
+  tab = open_lab()
+  tab.click("Steps")
+  give_shots(tab, 2)
+  var told = List<Text>()
+  for _ in 0..52 {
+    wait(250ms)
+    title = tab.texts(css(".caption strong")).join("")
+    if told.last() != title { told.push(title) }
+  }
+
+  expect told
+    == ["Rising.", "Spreading.", "Rising.", "Spreading.", "Rising.", "Erupting!", "All out."]
+  expect ledger(tab, "syrup") == ["60", "0", "60"] and ledger(tab, "glitter") == ["30", "0", "30"]
+  expect shows_syrup(tab, cm(15.0, 24.4))
+}
+
+test "a crack that's squeezed on its way runs sideways, and then stalls" {
+  set_time_limit(120s)
+  tab = open_lab()
+  tab.click("Plain")
+  give_shots(tab, 2)
+  wait(2s)
+  press_times(tab, "s", 5)
+  wait(6s)
+  expect tab.is_visible("Running sideways.")
+  wait(4s)
+  expect tab.is_visible("Stalled.") and ledger(tab, "syrup") == ["60", "60", "0"]
+}
+
 test "the gauge says that the gelatin holds when the stress only just falls short" {
   tab = open_lab()
   tab.click("Shake")
@@ -129,7 +163,7 @@ test "a tip that stops in a stiff layer isn't breaking through, while the sill's
   set_time_limit(120s)
   tab = open_lab()
   tab.click("Layer cake")
-  for _ in 0..10 { tab.press("d") }
+  press_times(tab, "d", 10)
   tab.type("Needle", "380")
   wait(2s)
   give_shots(tab, 3)
@@ -150,7 +184,7 @@ test "a stretch breaks a sill through its lid, beside a stress that beats the li
   give_shots(tab, 2)
   wait(20s)
   expect tab.is_visible("Pooled.")
-  for _ in 0..5 { tab.press("w") }
+  press_times(tab, "w", 5)
   expect becomes_true(1s, () => tab.is_visible("Breaking through!"))
   reading = gauge(tab) else panic("no reading")
   expect reading.stress > 160 and reading.strength == 160

@@ -1,8 +1,8 @@
 // How the four buttons take a press, by mouse, finger and key.
 import test_tabs { BrowserTab, becomes_true, css, role, wait }
 import ./page {
-  cm, color_at, give_shots, ledger, open_lab, open_touch_screen, put_finger, scrolled, settings,
-  shows_thumb,
+  cm, color_at, give_shots, ledger, open_lab, open_touch_screen, press_times, put_finger, scrolled,
+  settings, shows_thumb,
 }
 
 with test_tabs
@@ -148,7 +148,8 @@ test "a crack that the arrow keys have pinned stays pinned through a click on He
   tab = open_lab()
   give_shots(tab, 2)
   tab.focus(css("canvas"))
-  for key in List.filled(5, "left") + List.filled(3, "up") { tab.press(key) }
+  press_times(tab, "left", 5)
+  press_times(tab, "up", 3)
   wait(15s)
   expect tab.is_visible("Pinned.") and ledger(tab, "syrup") == ["60", "60", "0"]
   tab.click("Heal")
@@ -177,7 +178,7 @@ test "no button lifts the arrow keys' thumb, dimmed or not, and the keys go on w
   tab = open_with_work_to_do()
   by_touch = each(false, true)
   tab.focus(css("canvas"))
-  for key in List.filled(10, "left") { tab.press(key) }
+  press_times(tab, "left", 10)
   wait(2s)
   var x = 10.0
   for name in buttons(tab) {
@@ -186,7 +187,7 @@ test "no button lifts the arrow keys' thumb, dimmed or not, and the keys go on w
     press_by(tab, name, by_touch)
     wait(3s)
     expect shows_thumb(tab, cm(x, 12.0))
-    for _ in 0..5 { tab.press("right") }
+    press_times(tab, "right", 5)
     x += 5.0
     wait(3s)
     expect shows_thumb(tab, cm(x, 12.0))

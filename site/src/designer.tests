@@ -142,6 +142,14 @@ test "a seventh layer is refused until one is removed" {
   expect kept(tab).setup.layers.map(slab => slab.y) == [30, 80, 105, 130, 155, 180]
 }
 
+test "five layers right across can leave no room for a sixth" {
+  layers = [220, 50, 95, 140, 185].map(y => Slab { left: 0, right: 400, y })
+  tab = open_designer(changed(first_design, it => it.setup.layers = layers))
+  tab.click("Add a layer")
+  expect reasons(tab) == ["There’s no room for another layer 2.5 cm from the rest."]
+  expect kept(tab).setup.layers == layers
+}
+
 // Presses a control twice in one place, whatever has moved there by the second press.
 fn press_twice(tab: BrowserTab, control: Str, by_touch: Bool) {
   if not by_touch { return tab.double_click(control) }

@@ -1,7 +1,9 @@
 import test_tabs { BrowserTab, css, wait }
 import ./design { Aim, Slab, changed, first_design, ledge, stack_of }
 import ./geometry { Vector }
-import ./page { cm, color_at, drag_between, move_finger, open_touch_screen, point_at, put_finger, ticked_tabs }
+import ./page {
+  cm, color_at, drag_between, move_finger, open_touch_screen, point_at, put_finger, ticked_tabs,
+}
 import ./studio { kept, open_designer }
 
 with test_tabs

@@ -1,5 +1,8 @@
 import test_tabs { wait }
-import ./page { cm, color_at, drag_between, ledger, move_finger, open_lab, open_touch_screen, point_at, put_finger, settings, shows_thumb }
+import ./page {
+  cm, color_at, drag_between, ledger, move_finger, open_lab, open_touch_screen, point_at,
+  put_finger, settings, shows_thumb,
+}
 
 with test_tabs
 

@@ -1,5 +1,5 @@
 import test_tabs { css, role, wait }
-import ./page { cm, ledger, open_lab, settings, shows_thumb }
+import ./page { caption, cm, color_at, ledger, open_lab, press_times, settings, shows_thumb }
 
 with test_tabs
 
@@ -44,6 +44,22 @@ test "the arrow keys move a thumb, which lifts on Escape or when the focus leave
   expect not shows_thumb(tab, cm(18.0, 11.0))
 }
 
+test "the arrow keys' thumb stops at the side, and a fresh block starts it from the middle again" {
+  tab = open_lab()
+  tab.click("Plain")
+  tab.focus(css("canvas"))
+  press_times(tab, "left", 25)
+  press_times(tab, "right", 10)
+  wait(3s)
+  expect shows_thumb(tab, cm(10.0, 12.0))
+  tab.press("n")
+  wait(500ms)
+  expect not shows_thumb(tab, cm(10.0, 12.0))
+  tab.press("up")
+  wait(500ms)
+  expect shows_thumb(tab, cm(20.0, 13.0)) and not shows_thumb(tab, cm(10.0, 13.0))
+}
+
 test "the arrow keys put no thumb down where it's locked" {
   tab = open_lab()
   tab.click("Steer")
@@ -60,6 +76,21 @@ test "the help lists the keys, and they do nothing while it's open" {
   tab.press("a")
   tab.click("Close")
   expect tab.count(role(:dialog)) == 0 and settings(tab)[0] == "at rest"
+}
+
+test "while designing only P works, and the stress is still shown afterward" {
+  tab = open_lab()
+  tab.click("My block")
+  tab.focus("Try it")
+  for key in ["p", "n", "i"] { tab.press(key) }
+  expect tab.attribute("See the stress", "aria-pressed") == "true"
+  expect caption(tab).starts_with("Designing.")
+  for control in ["Try it", "Steer"] {
+    tab.click(control)
+    wait(1s)
+    expect ledger(tab, "syrup") == ["0", "0", "0"] and color_at(tab, cm(10.0, 8.4)).r < 130
+    expect tab.attribute("See the stress", "aria-pressed") == "true"
+  }
 }
 
 test "leaving the window lets go of the plunger" {

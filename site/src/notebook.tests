@@ -1,5 +1,8 @@
-import test_tabs { css, wait }
-import ./page { brief, caption, cm, color_at, drag_between, give_shots, goal_text, ledger, open_lab, settings, shows_syrup, ticked_tabs }
+import test_tabs { BrowserTab, css, open_blank_tab, wait }
+import ./page {
+  brief, caption, cm, color_at, drag_between, give_shots, goal_text, ledger, load, open_lab,
+  press_times, selected_tab, settings, shows_syrup, ticked_tabs,
+}
 
 with test_tabs
 
@@ -123,4 +126,54 @@ test "a lost spill says that the glitter missed, and an empty syringe promises n
   expect caption(tab) == "All out. The cracks have closed, and the syringe is empty."
   expect brief(tab)
     == "Too much glitter missed the flags, so there isn’t enough left. Try again with a fresh block."
+}
+
+fn chosen_recipe(tab: BrowserTab) -> List<Text> { tab.texts(css(".segmented [aria-pressed=true]")) }
+
+test "free play keeps its recipe through another experiment, but not through a reload" {
+  tab = open_lab()
+  tab.click("Steps")
+  give_shots(tab, 2)
+  wait(2s)
+  tab.click("Steer")
+  tab.click("Free play")
+  expect chosen_recipe(tab) == ["Steps"] and ledger(tab, "syrup") == ["0", "0", "0"]
+  tab.reload()
+  expect chosen_recipe(tab) == ["Shelf"]
+}
+
+test "solving the last experiment leads on to free play, with the recipe that was last chosen" {
+  set_time_limit(120s)
+  tab = open_lab()
+  tab.click("Steps")
+  tab.click("Diamonds")
+  tab.type("Right paddle", "80")
+  tab.focus(css("canvas"))
+  press_times(tab, "right", 10)
+  press_times(tab, "up", 3)
+  wait(2s)
+  give_shots(tab, 4)
+  wait(9s)
+  tab.press("escape")
+  press_times(tab, "w", 9)
+  wait(25s)
+  expect goal_text(tab) == ["Flecks between flags: 60 (goal 50)"] and not tab.is_visible("Next")
+
+  tab.click("Play on")
+  expect selected_tab(tab) == ["Free play"] and chosen_recipe(tab) == ["Steps"]
+  expect settings(tab) == ["at rest", "at rest", "15.0 cm"] and tab.is_visible("Ready.")
+}
+
+test "a saved name that the page doesn't know ticks nothing, and is kept" {
+  set_time_limit(120s)
+  tab = open_blank_tab()
+  tab.store(:local, "notebook", `{"solved":["steer","volcano"]}`)
+  load(tab)
+  expect ticked_tabs(tab) == ["Steer (solved)"]
+  tab.click("Lid")
+  give_shots(tab, 2)
+  press_times(tab, "w", 5)
+  wait(30s)
+  expect ticked_tabs(tab) == ["Steer (solved)", "Lid (solved)"]
+  expect tab.stored(:local, "notebook") == `{"solved":["steer","volcano","lid"]}`
 }

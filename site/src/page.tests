@@ -94,6 +94,10 @@ pub fn give_shots(tab: BrowserTab, shots: Int) {
   for _ in 0..shots { tab.click("Inject") }
 }
 
+pub fn press_times(tab: BrowserTab, key: Str, times: Int) {
+  for _ in 0..times { tab.press(key) }
+}
+
 // What the card says about the experiment on the bench.
 pub fn brief(tab: BrowserTab) -> Text { tab.texts(css(".brief > p")).join("") }
 

@@ -33,6 +33,12 @@ test "a first crack rises and erupts, and a second follows its scar" {
   expect story(edit bench, 16) == [:following, :erupting, :finished]
 }
 
+test "a new nick is rising, and has no figures until its first step" {
+  var bench = two_shots_under([])
+  for _ in 0..2 { _ = bench.tick() }
+  expect report_on(bench.block) == Report { activity: :rising, opening: none }
+}
+
 test "a block that has healed says so, and its next crack follows no scar" {
   var bench = two_shots_under([])
   run(edit bench, 12.0)

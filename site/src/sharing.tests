@@ -2,7 +2,10 @@ import json
 import test_tabs { BrowserTab, css, open_blank_tab, open_tab, role, wait }
 import ./design { Draft, Setup, changed, first_design, ledge, stack_of }
 import ./experiment { Experiment }
-import ./page { brief, cm, give_shots, ledger, load, open_page, point_at, selected_tab, settings, shows_thumb, ticked_tabs }
+import ./page {
+  brief, cm, give_shots, ledger, load, open_page, point_at, selected_tab, settings, shows_thumb,
+  ticked_tabs,
+}
 import ./studio { kept, open_designer }
 
 with test_tabs

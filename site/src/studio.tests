@@ -1,7 +1,10 @@
 import json
 import test_tabs { BrowserTab, css, open_blank_tab, wait }
 import ./design { changed, ledge, stack_of }
-import ./page { brief, caption, cm, color_at, give_shots, goal_text, ledger, load, settings, shows_syrup, ticked_tabs }
+import ./page {
+  brief, caption, cm, color_at, give_shots, goal_text, ledger, load, open_lab, settings,
+  shows_syrup, ticked_tabs,
+}
 
 with test_tabs
 
@@ -52,6 +55,21 @@ test "a design plays like any experiment, and reaching its goal ticks the tab fo
   expect ticked_tabs(tab) == ["Steer (solved)", "My block (solved)"]
   tab.reload()
   expect ticked_tabs(tab) == ["Steer (solved)", "My block (solved)"]
+}
+
+test "a design with no question is introduced by its goal, and has no moral" {
+  set_time_limit(120s)
+  tab = open_lab()
+  tab.click("My block")
+  tab.click("Try it")
+  expect brief(tab) == "Inject syrup, and see where it goes."
+  tab.click("Design")
+  tab.click("Spill glitter between two flags")
+  tab.click("Try it")
+  expect brief(tab) == "Spill the glitter between the flags."
+  give_shots(tab, 1)
+  wait(50s)
+  expect goal_text(tab) == ["Flecks between flags: 15 (goal 15)"] and brief(tab) == "Solved."
 }
 
 test "going back to the design throws the run away, even while Inject is held" {
