@@ -1,48 +1,32 @@
 // The block and everything in it. Its claims are the rule of counting: all the syrup and glitter
 // that's been injected is either inside the block or erupted.
 import ./cargo { Cargo }
-import ./crack { Crack, End, Hold, gathers_in, lie_level, runs_into }
+import ./crack { Crack, End, gathers_in, lie_level, runs_into }
 import ./fracture { Opening }
 import ./gelatin { Gelatin }
 import ./geometry { block_height, column_of, xy }
 import ./grip { tick_seconds }
+import ./history { History }
 import ./scars { Scars }
-import ./watch { Watch }
 
-// A millimeter that an end has grown, and how many ticks ago.
-pub data Step { end: End, way: Opening, age: Int = 0 }
-
-fn age_steps(edit steps: List<Step>) {
-  for edit step in steps { step.age += 1 }
-}
-
-// A crack, and how soon it next tries to grow.
+// A crack in the block, with how soon it next tries to grow and what it has lately been doing.
 pub data Pocket {
   crack: Crack,
   pace: F64 = slowest_pace,
   progress: F64 = 0.0,
-  // The last step of each end that has grown, in the order that they were taken.
-  steps: List<Step> = [],
-  // How long it's been since either end grew, leaving out any time spent draining.
-  still_ticks: Int = 0,
-  // The best way that was open to an end, the last time that one tried and the gelatin held.
-  last_hold: Hold? = none,
-  // This starts again whenever the crack gains or loses syrup.
-  watch: Watch = Watch(),
+  history: History = History {},
 }
 
 // For three seconds it has gained and lost no syrup, and both its ends have stayed within 2 mm.
-pub fn Pocket.is_stuck(self) -> Bool { @watch.finds_stuck(@crack) }
-
-pub fn Pocket.last_step(self) -> Opening? { @steps.last()?.way }
+pub fn Pocket.is_stuck(self) -> Bool { @history.watch.finds_stuck(@crack) }
 
 fn Pocket.fill(edit self, more: Cargo) {
   @crack.cargo.add(more)
-  @watch = Watch()
+  @history.note_flow()
 }
 
 fn Pocket.drip(edit self) -> Cargo {
-  @watch = Watch()
+  @history.note_flow()
   @crack.cargo.drip()
 }
 
@@ -326,8 +310,7 @@ fn Block.move_crack(edit self, at: Int, pumping_at: F64?) {
   claim before advance(pocket, _) { identical(pocket.progress, old @pockets[at].progress) }
   claim every advance(pocket, _) returned _ { identical(pocket, @pockets[at]) }
 
-  @pockets[at].watch.tick(@pockets[at].crack)
-  age_steps(edit @pockets[at].steps)
+  @pockets[at].history.tick(@pockets[at].crack)
   is_fed = pumping_at is some(x) and is_on_needle(@pockets[at].crack, x)
   if not is_fed { close_behind(edit @pockets[at].crack, edit @gelatin) }
   if outlet(@pockets, at) is some(other) {
@@ -412,7 +395,7 @@ fn advance(edit pocket: Pocket, gelatin: Gelatin) -> Crack? {
       + (if Crack.grow(end: End.head) returned :grew(_) { 1 } else { 0 })
       + (if Crack.grow(end: End.tail) returned :grew(_) { 1 } else { 0 })
 
-  pocket.still_ticks += 1
+  pocket.history.still_ticks += 1
   pocket.progress += pocket.pace * tick_seconds
   if pocket.progress < 1.0 { return none }
   pocket.progress -= 1.0
@@ -421,7 +404,7 @@ fn advance(edit pocket: Pocket, gelatin: Gelatin) -> Crack? {
 
   if not pocket.crack.is_plugged() { _ = pocket.try_end(:tail, gelatin) }
   if not pocket.try_end(:head, gelatin) or not pocket.crack.has_elbow() { return none }
-  pocket.watch = Watch()
+  pocket.history.note_flow()
   pocket.crack.split_off_head()
 }
 
@@ -431,20 +414,20 @@ fn Pocket.try_end(edit self, end: End, gelatin: Gelatin) -> Bool {
 
   attempt = @crack.grow(end, gelatin)
   match attempt {
-    :grew(way) => @note(end, way)
-    :held(way) => @last_hold = way
+    :grew(way) => {
+      @quicken(way)
+      @history.note_step(end, way)
+    }
+    :held(way) => @history.last_hold = way
   }
 
   attempt is :grew(_)
 }
 
 // The more easily a crack has opened, the sooner it tries again.
-fn Pocket.note(edit self, end: End, way: Opening) {
+fn Pocket.quicken(edit self, way: Opening) {
   proved require way.ease() > 0
   claim 13.0 <= @pace <= 46.0 and identical(@progress, old @progress)
 
   @pace = min(slowest_pace + F64(way.ease()) / 3500.0, fastest_pace)
-  @steps.retain(step => step.end != end)
-  @steps.push(Step { end, way })
-  @still_ticks = 0
 }

@@ -51,7 +51,7 @@ pub fn Crack.point(self, end: End) -> Vector {
 }
 
 // The crack's last millimeter at one end, pointing outward.
-spec fn Crack.last_step(self, end: End) -> Vector {
+spec fn Crack.last_millimeter(self, end: End) -> Vector {
   last = @path.size - 1
   if end == :tail { @path[0] - @path[1] } else { @path[last] - @path[last - 1] }
 }
@@ -99,9 +99,9 @@ fn Crack.height(self) -> F64 {
 pub fn Crack.tip(self, end: End) -> Tip {
   // A tip has its own end's place and drive, and points the way that the crack runs there.
   claim identical(result.point, @point(end)) and identical(result.drive, @drive(end))
-  claim is_unit(result.heading, 1e-13) and is_close(result.heading, @last_step(end))
+  claim is_unit(result.heading, 1e-13) and is_close(result.heading, @last_millimeter(end))
 
-  proof normalizing_changes_little(@last_step(end))
+  proof normalizing_changes_little(@last_millimeter(end))
   Tip { point: @point(end), heading: direction(@inward(end, 1), @point(end)), drive: @drive(end) }
 }
 

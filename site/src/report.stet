@@ -1,9 +1,10 @@
 // Says what the fullest crack is doing, and how the stress at its tip compares with the gelatin.
-import ./block { Block, Pocket, Step, has_surfaced, outlet, syrup_in }
+import ./block { Block, Pocket, has_surfaced, outlet, syrup_in }
 import ./crack { Crack, End }
 import ./fracture { Opening, Tip }
 import ./gelatin { Gelatin, Material }
 import ./grip { ticks_per_second }
+import ./history { Step }
 
 pub table Activity | title: Str          | detail: Str {
   waiting          | "Ready."            | "Tap Inject for one shot of syrup, or hold it for more."
@@ -44,13 +45,13 @@ pub fn report_on(block: Block) -> Report {
 
   claim if result.opening is some(way) and way.stress > way.strength {
     not says_stuck and any pocket in block.pockets {
-      not pocket.is_stuck() and any step in pocket.steps { identical(step.way, way) }
+      not pocket.is_stuck() and any step in pocket.history.steps { identical(step.way, way) }
     }
   }
 
   // A stuck crack doesn't take the report from one that's growing or draining, however full it is.
   claim every at, pocket in block.pockets {
-    is_moving = pocket.still_ticks <= 24 or outlet(block.pockets, at) is not none
+    is_moving = pocket.history.still_ticks <= 24 or outlet(block.pockets, at) is not none
     if syrup_in(pocket) > 0 and is_moving and not pocket.is_stuck() { not says_stuck }
   }
 
@@ -73,7 +74,10 @@ pub fn report_on(block: Block) -> Report {
   if draining_into(block.pockets, at) is some(other) {
     fed = block.pockets[other]
     activity = if is_sill(fed.crack, block.gelatin) { Activity.spreading } else { :joining }
-    return Report { activity, opening: if is_growing(fed) { fed.last_step() } else { none } }
+    return Report {
+      activity,
+      opening: if is_growing(fed) { fed.history.last_opening() } else { none },
+    }
   }
 
   if not is_growing(pocket) {
@@ -117,14 +121,14 @@ fn draining_into(pockets: [Pocket], at: Int) -> Int? {
 }
 
 fn is_growing(pocket: Pocket) -> Bool {
-  pocket.still_ticks <= longest_pause and not pocket.is_stuck()
+  pocket.history.still_ticks <= longest_pause and not pocket.is_stuck()
 }
 
 // The end that's nearest to growing, of those that hold. Between tries there may be none: a head
 // can look ready, and yet hold at every try because the tail opens first and takes its pressure.
 fn hold_on(pocket: Pocket, gelatin: Gelatin) -> Opening? {
   ways = End.all.filter_map(end => free_prospect(pocket.crack, end, gelatin))
-  ways.filter(way => way.ease() <= 0).max_by(way => way.ease()) else pocket.last_hold
+  ways.filter(way => way.ease() <= 0).max_by(way => way.ease()) else pocket.history.last_hold
 }
 
 fn free_prospect(crack: Crack, end: End, gelatin: Gelatin) -> Opening? {
@@ -142,7 +146,8 @@ fn holdup(crack: Crack, gelatin: Gelatin) -> Activity {
 // The caption and the figures are of one end: the upper if it's growing, or else the last to grow.
 fn motion(pocket: Pocket, gelatin: Gelatin) -> Report {
   top = pocket.crack.upper_end()
-  step = pocket.steps.last_where(it => it.end == top and is_fresh(it)) else pocket.steps.last()
+  step = pocket.history.steps.last_where(it => it.end == top and is_fresh(it))
+    else pocket.history.steps.last()
   tip = pocket.crack.tip(step?.end else top)
   activity = match gelatin.material_at(step?.way.to else tip.point) {
     :stiff if step is some(it) and is_fresh(it) and beats_stiff(it.way) => Activity.piercing

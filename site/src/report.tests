@@ -171,7 +171,7 @@ test "a stuck crack whose tail opens and closes gives up the report to a smaller
   run(edit bench, 5.0)
   report = report_on(bench.block)
   expect report.activity == :rising and report.opening?.strength == 100_000
-  expect report.opening == bench.block.pockets[1].last_step()
+  expect report.opening == bench.block.pockets[1].history.last_opening()
   run(edit bench, 15.0)
   expect_stuck(edit bench, :pinned, 2)
 }
@@ -206,7 +206,7 @@ fn is_much_the_same(a: Crack, b: Crack) -> Bool {
 // Whether a crack is growing, and has an end that's well away from where any was a second ago.
 fn is_getting_somewhere(pocket: Pocket, recent: [List<Crack>]) -> Bool {
   earlier = recent[max(recent.size - ticks_per_second, 0)]
-  pocket.still_ticks < 10 and earlier.all(then => {
+  pocket.history.still_ticks < 10 and earlier.all(then => {
     End.all.any(end => distance(then.point(end), pocket.crack.point(end)) > 5.0)
   })
 }
@@ -229,7 +229,8 @@ fn expect_true_reports(edit bench: Bench, seconds: Int) {
     if unstuck.is_empty() and not filled.is_empty() { expect says_stuck }
     if filled.any(pocket => is_getting_somewhere(pocket, recent)) { expect not says_stuck }
     if report.opening is some(way) and way.stress > way.strength {
-      expect not says_stuck and unstuck.any(pocket => pocket.steps.any(step => step.way == way))
+      expect not says_stuck
+        and unstuck.any(pocket => pocket.history.steps.any(step => step.way == way))
     }
   }
 }
