@@ -1,10 +1,11 @@
 // The block with the syringe under it and the player's hands on it, moved on a tick at a time.
-import ./block { Block, Pocket, Spurt }
+import ./block { Block, Spurt }
 import ./cargo { Cargo }
 import ./crack { Crack }
 import ./gelatin { Gelatin }
 import ./geometry { Vector, right_edge }
 import ./grip { Grip, Paddles, tick_seconds }
+import ./pocket { Pocket }
 
 // The syringe and the vents pass a drop on every second tick, so a shot takes a second.
 pub const drops_in_a_shot = 30

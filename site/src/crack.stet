@@ -6,7 +6,7 @@ import ./fracture {
   steps_a_millimeter_forward,
 }
 import ./gelatin { Gelatin, Spot }
-import ./geometry { Vector, direction, distance, is_unit, up, xy }
+import ./geometry { Vector, block_height, direction, distance, is_unit, up, xy }
 import ./scars { Stitch }
 
 part proofs/crack
@@ -62,6 +62,16 @@ fn Crack.inward(self, end: End, steps: Int) -> Vector {
 
 // A tail that's still in the needle's hole doesn't grow.
 pub fn Crack.is_plugged(self) -> Bool { @point(:tail).y == needle_height }
+
+pub spec fn is_buried(crack: Crack) -> Bool {
+  crack.path[0].y < 240.0 and crack.path[crack.path.size - 1].y < 240.0
+}
+
+pub fn has_surfaced(crack: Crack) -> Bool {
+  claim result == not is_buried(crack)
+
+  crack.point(crack.upper_end()).y >= block_height
+}
 
 pub fn Crack.length(self) -> F64 { F64(@path.size - 1) }
 pub fn Crack.middle(self) -> Vector { @path[@path.size / 2] }
@@ -250,6 +260,14 @@ pub spec fn gathers_in(from: Crack, into: Crack) -> Bool {
   is_fuller =
     into.cargo.syrup > from.cargo.syrup or (into.cargo.syrup == from.cargo.syrup and climb > 0.0)
   lead >= 3.0 or (lead > -3.0 and (climb >= 3.0 or (climb > -3.0 and is_fuller)))
+}
+
+// It doesn't matter which of two cracks ran into the other.
+spec fn have_met(a: Crack, b: Crack) -> Bool { runs_into(a, b) or runs_into(b, a) }
+
+// Syrup floats upward, or else gathers in the fuller crack, and only if that's still open.
+pub spec fn can_drain(from: Crack, into: Crack) -> Bool {
+  have_met(from, into) and gathers_in(from, into) and into.cargo.syrup > 0
 }
 
 // Whether two cracks lie as level as sills in one seam do.

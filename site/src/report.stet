@@ -1,10 +1,11 @@
 // Says what the fullest crack is doing, and how the stress at its tip compares with the gelatin.
-import ./block { Block, Pocket, has_surfaced, outlet, syrup_in }
-import ./crack { Crack, End }
+import ./block { Block, outlet }
+import ./crack { Crack, End, has_surfaced }
 import ./fracture { Opening, Tip }
 import ./gelatin { Gelatin, Material }
 import ./grip { ticks_per_second }
 import ./history { Step }
+import ./pocket { Pocket, syrup_in }
 
 pub table Activity | title: Str          | detail: Str {
   waiting          | "Ready."            | "Tap Inject for one shot of syrup, or hold it for more."

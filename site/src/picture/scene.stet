@@ -1,10 +1,10 @@
 // Draws the whole bench, from back to front.
 import browser
 import ../bench { Bench }
-import ../block { glitter_in }
 import ../experiment { Tool }
 import ../goal { Goal }
 import ../parts { Side }
+import ../pocket { glitter_in }
 import ../spray { Spray }
 import ./drawing { Pen }
 import ./eruption
