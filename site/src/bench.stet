@@ -79,7 +79,7 @@ pub fn Bench.heal(edit self) {
 
   // The gelatin is as it was poured, apart from the hands on it and the cracks that hold syrup.
   claim identical(@block.gelatin, Gelatin { ..old @block.gelatin, scars: old @block.poured_scars })
-  claim identical(@block.pockets, (old @block.pockets).filter(it => it.crack.cargo.syrup > 0))
+  claim identical(@block.pockets, (old @block.pockets).filter(it => it.crack.has_syrup()))
 
   @block.heal()
 }

@@ -1,7 +1,7 @@
 // The block and everything in it. Its claims are the rule of counting: all the syrup and glitter
 // that's been injected is either inside the block or erupted.
 import ./cargo { Cargo }
-import ./crack { Crack, End, can_drain, has_surfaced, is_buried, lie_level }
+import ./crack { Crack, End, can_drain, drains_on_with_less, has_surfaced, is_buried, lie_level }
 import ./gelatin { Gelatin }
 import ./geometry { column_of, xy }
 import ./pocket { Pocket, advance, glitter_in, keeps_pace, syrup_in }
@@ -142,7 +142,7 @@ pub fn Block.erupt(edit self) -> List<Spurt> {
   var spurts = List<Spurt>()
   for at in 0..@pockets.size {
     crack = @pockets[at].crack
-    if crack.cargo.is_empty() or not has_surfaced(crack) { continue }
+    if not crack.has_syrup() or not has_surfaced(crack) { continue }
     vent = column_of(crack.point(crack.upper_end()).x)
     drop = @pockets[at].drip()
     @vents.get_or_insert(vent, Cargo {}).add(drop)
@@ -164,17 +164,17 @@ spec fn glitter_at(vents: Map<Int, Cargo>, vent: Int) -> Int { vents.get(vent)?.
 // with syrup in it stays open, or that syrup would be neither inside the block nor erupted.
 pub fn Block.heal(edit self) {
   claim identical(@gelatin.scars, @poured_scars) and differs_only_in_scars(@gelatin, old @gelatin)
-  claim identical(@pockets, (old @pockets).filter(pocket => syrup_in(pocket) > 0))
+  claim identical(@pockets, (old @pockets).filter(pocket => pocket.crack.has_syrup()))
 
   // Not a drop or a fleck goes missing.
   claim @inside() == old @inside() and @injected == old @injected
 
   @gelatin.scars = @poured_scars
-  @pockets.retain(pocket => not pocket.crack.cargo.is_empty())
+  @pockets.retain(pocket => pocket.crack.has_syrup())
 }
 
 pub fn Block.can_heal(self) -> Bool {
-  @gelatin.scars != @poured_scars or @pockets.any(pocket => pocket.crack.cargo.is_empty())
+  @gelatin.scars != @poured_scars or @pockets.any(pocket => not pocket.crack.has_syrup())
 }
 
 // Moves every crack on by a tick. A needle that's pumping holds the tail of its crack open.
@@ -208,7 +208,7 @@ pub fn Block.move_cracks(edit self, pumping_at: F64?) {
   @pockets.retain(is_open)
 }
 
-fn is_open(pocket: Pocket) -> Bool { syrup_in(pocket) > 0 or pocket.crack.path.size > 2 }
+fn is_open(pocket: Pocket) -> Bool { pocket.crack.has_syrup() or pocket.crack.path.size > 2 }
 
 // Whether the cracks are as the latest move left them, or as they were at first if there's been
 // none.
@@ -270,7 +270,9 @@ fn Block.move_crack(edit self, at: Int, pumping_at: F64?) {
   is_fed = pumping_at is some(x) and is_on_needle(@pockets[at].crack, x)
   if not is_fed { close_behind(edit @pockets[at].crack, edit @gelatin) }
   if outlet(@pockets, at) is some(other) {
+    spec fuller = @pockets[at].crack
     drop = @pockets[at].drip()
+    proof drains_on_with_less(fuller, @pockets[at].crack, @pockets[other].crack)
     @pockets[other].fill(drop)
   } else if advance(edit @pockets[at], @gelatin) is some(sheet) {
     @pockets.push(Pocket { crack: sheet })
@@ -292,11 +294,11 @@ pub fn outlet(pockets: [Pocket], at: Int) -> Int? {
 
   spec from = pockets[at].crack
   claim if result is some(other) {
-    0 <= other < pockets.size and can_drain(from, pockets[other].crack)
+    0 <= other < pockets.size and other != at and can_drain(from, pockets[other].crack)
   }
 
   claim (result is not none)
-    == (from.cargo.syrup > 0 and any pocket in pockets { can_drain(from, pocket.crack) })
+    == (from.has_syrup() and any pocket in pockets { can_drain(from, pocket.crack) })
 
   // Sills that share a seam can't pass syrup to and fro, since it only goes to the fuller one.
   claim if result is some(other) and lie_level(from, pockets[other].crack) {
@@ -304,11 +306,9 @@ pub fn outlet(pockets: [Pocket], at: Int) -> Int? {
   }
 
   crack = pockets[at].crack
-  if crack.cargo.is_empty() { return none }
+  if not crack.has_syrup() { return none }
   pockets.find_where(pocket => {
     other = pocket.crack
-    crack.yields_to(other)
-      and not other.cargo.is_empty()
-      and (crack.touches(other) or other.touches(crack))
+    crack.yields_to(other) and other.has_syrup() and (crack.touches(other) or other.touches(crack))
   })
 }

@@ -60,6 +60,12 @@ fn Crack.inward(self, end: End, steps: Int) -> Vector {
   if end == :tail { @path[steps] } else { @path[@path.size - 1 - steps] }
 }
 
+pub fn Crack.has_syrup(self) -> Bool {
+  claim result == (@cargo.syrup > 0)
+
+  not @cargo.is_empty()
+}
+
 // A tail that's still in the needle's hole doesn't grow.
 pub fn Crack.is_plugged(self) -> Bool { @point(:tail).y == needle_height }
 
@@ -268,6 +274,13 @@ spec fn have_met(a: Crack, b: Crack) -> Bool { runs_into(a, b) or runs_into(b, a
 // Syrup floats upward, or else gathers in the fuller crack, and only if that's still open.
 pub spec fn can_drain(from: Crack, into: Crack) -> Bool {
   have_met(from, into) and gathers_in(from, into) and into.cargo.syrup > 0
+}
+
+// Losing syrup doesn't stop a crack from draining.
+pub proof fn drains_on_with_less(from: Crack, later: Crack, into: Crack) {
+  require can_drain(from, into), identical(later.path, from.path)
+  require later.cargo.syrup <= from.cargo.syrup
+  claim can_drain(later, into)
 }
 
 // Whether two cracks lie as level as sills in one seam do.

@@ -22,8 +22,8 @@ pub data History {
   watch: Watch = Watch(),
 }
 
-// Call this once in each tick, before the crack moves. It can only read the crack, so the proofs
-// about the count needn't follow its loops. As a method of Pocket, it made them much slower.
+// Call this once in each tick, before the crack moves. It isn't a method of Pocket, since the
+// prover then needs a long search to see that aging the steps leaves the crack alone.
 pub fn History.tick(edit self, crack: Crack) {
   @watch.tick(crack)
   for edit step in @steps { step.age += 1 }

@@ -56,7 +56,7 @@ pub fn advance(edit pocket: Pocket, gelatin: Gelatin) -> Crack? {
   claim is_due or pocket.progress >= old pocket.progress + 0.21
 
   // When it's due, a buried crack with syrup in it tries its head, and its tail if that's free.
-  spec tries = is_due and old pocket.crack.cargo.syrup > 0 and is_buried(old pocket.crack)
+  spec tries = is_due and old pocket.crack.has_syrup() and is_buried(old pocket.crack)
   spec is_tail_free = old pocket.crack.path[0].y != 10.0
   claim Crack.grow(end: End.head).calls.size == (if tries { 1 } else { 0 })
   claim Crack.grow(end: End.tail).calls.size == (if tries and is_tail_free { 1 } else { 0 })
@@ -73,7 +73,7 @@ pub fn advance(edit pocket: Pocket, gelatin: Gelatin) -> Crack? {
   if pocket.progress < 1.0 { return none }
   pocket.progress -= 1.0
   pocket.pace = slowest_pace
-  if pocket.crack.cargo.is_empty() or has_surfaced(pocket.crack) { return none }
+  if not pocket.crack.has_syrup() or has_surfaced(pocket.crack) { return none }
 
   if not pocket.crack.is_plugged() { _ = pocket.try_end(:tail, gelatin) }
   if not pocket.try_end(:head, gelatin) or not pocket.crack.has_elbow() { return none }

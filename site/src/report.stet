@@ -35,7 +35,7 @@ const longest_pause = 24
 pub const ticks_between_reports = 12
 
 pub fn report_on(block: Block) -> Report {
-  spec filled = block.pockets.filter(pocket => syrup_in(pocket) > 0)
+  spec filled = block.pockets.filter(pocket => pocket.crack.has_syrup())
   spec says_stuck = result.activity is :stalled | :pinned | :pooled
 
   // It never says that a stuck crack is moving, by the caption or by the gauge.
@@ -53,7 +53,7 @@ pub fn report_on(block: Block) -> Report {
   // A stuck crack doesn't take the report from one that's growing or draining, however full it is.
   claim every at, pocket in block.pockets {
     is_moving = pocket.history.still_ticks <= 24 or outlet(block.pockets, at) is not none
-    if syrup_in(pocket) > 0 and is_moving and not pocket.is_stuck() { not says_stuck }
+    if pocket.crack.has_syrup() and is_moving and not pocket.is_stuck() { not says_stuck }
   }
 
   // It only says "Breaking through!" beside a step into stiff gelatin, whose stress beats 160 even
@@ -101,13 +101,12 @@ fn lull(block: Block) -> Activity {
 // A crack that's moving is more interesting than a fuller one that's stuck.
 fn fullest(pockets: [Pocket]) -> Int? {
   claim every other, pocket in pockets {
-    if syrup_in(pocket) > 0 {
+    if pocket.crack.has_syrup() {
       result is some(at) and liveliness(pockets, at) >= liveliness(pockets, other)
     }
   }
 
-  filled =
-    List.filled_by(pockets.size, at => at).filter(at => not pockets[at].crack.cargo.is_empty())
+  filled = List.filled_by(pockets.size, at => at).filter(at => pockets[at].crack.has_syrup())
   filled.max_by(at => (liveliness(pockets, at), syrup_in(pockets[at])))
 }
 

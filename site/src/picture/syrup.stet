@@ -37,7 +37,7 @@ fn outline(crack: Crack, shape: Shape, share: F64) -> List<Vector> {
 pub fn draw_crack(pen: Pen, shape: Shape, crack: Crack) {
   trace_line(pen, outline(crack, shape, 1.0))
   pen.close_path()
-  if not crack.cargo.is_empty() {
+  if crack.has_syrup() {
     for width in [12.0, 8.0, 5.0, 2.5] { stroke(pen, "rgb(255 70 30 / 0.055)", width) }
   }
 
