@@ -35,6 +35,11 @@ pub data Opening { to: Vector, stress: i32, strength: i32 }
 
 pub fn Opening.ease(self) -> Int { Int(@stress) - Int(@strength) }
 
+// A stress or a strength to the nearest whole unit, which is how the gauge shows it.
+pub fn in_whole_units(amount: Int) -> Int { (amount + 500).floor_div(1000) }
+
+expect [160_499, 160_500, -501].map(in_whole_units) == [160, 161, -1]
+
 // Cracks stay off the paddles and the base, and can only leave by the top.
 fn is_within_walls(point: Vector) -> Bool { 3.0 <= point.x <= block_width - 3.0 and point.y >= 3.0 }
 

@@ -1,6 +1,6 @@
 // The rule of growth, as it stands at one crack's tip.
+import ./fracture { in_whole_units }
 import ./lab
-import ./report { as_shown }
 import ./wording
 
 // The stress that fills a bar, in thousandths.
@@ -36,7 +36,7 @@ view Reading(name: Str, amount: Int?) {
       <div style.width="{(100 * (amount else 0) / full_scale).clamp(0, 100)}%"></div>
     </div>
     <b>
-      if amount is some(thousandths) { "{as_shown(thousandths)}" } else { "–" }
+      if amount is some(thousandths) { "{in_whole_units(thousandths)}" } else { "–" }
     </b>
   </div>
 }

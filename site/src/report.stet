@@ -1,7 +1,7 @@
-// Says what the fullest crack is doing, and how the stress at its tip compares with the gelatin.
+// Says what the liveliest crack is doing, and how the stress at its tip compares with the gelatin.
 import ./block { Block, outlet }
 import ./crack { Crack, End, has_surfaced }
-import ./fracture { Opening, Tip }
+import ./fracture { Opening, Tip, in_whole_units }
 import ./gelatin { Gelatin, Material }
 import ./grip { ticks_per_second }
 import ./history { Step }
@@ -69,7 +69,7 @@ pub fn report_on(block: Block) -> Report {
     result.activity != :following and (result.activity != :finished or block.pockets.size > 0)
   }
 
-  at = fullest(block.pockets) else return Report { activity: lull(block) }
+  at = liveliest(block.pockets) else return Report { activity: lull(block) }
   pocket = block.pockets[at]
   if has_surfaced(pocket.crack) { return Report { activity: :erupting } }
   if draining_into(block.pockets, at) is some(other) {
@@ -98,8 +98,9 @@ fn lull(block: Block) -> Activity {
   if block.pockets.is_empty() and block.gelatin.scars.is_empty() { :healed } else { :finished }
 }
 
-// A crack that's moving is more interesting than a fuller one that's stuck.
-fn fullest(pockets: [Pocket]) -> Int? {
+// The crack to report on, of those that have syrup. One that's growing or erupting comes first, and
+// then one that's draining. Of two that are as lively, it's the fuller.
+fn liveliest(pockets: [Pocket]) -> Int? {
   claim every other, pocket in pockets {
     if pocket.crack.has_syrup() {
       result is some(at) and liveliness(pockets, at) >= liveliness(pockets, other)
@@ -145,29 +146,34 @@ fn holdup(crack: Crack, gelatin: Gelatin) -> Activity {
 
 // The caption and the figures are of one end: the upper if it's growing, or else the last to grow.
 fn motion(pocket: Pocket, gelatin: Gelatin) -> Report {
-  top = pocket.crack.upper_end()
-  step = pocket.history.steps.last_where(it => it.end == top and is_fresh(it))
-    else pocket.history.steps.last()
-  tip = pocket.crack.tip(step?.end else top)
-  activity = match gelatin.material_at(step?.way.to else tip.point) {
-    :stiff if step is some(it) and is_fresh(it) and beats_stiff(it.way) => Activity.piercing
-    :seam => :spreading
-    else => course(tip, gelatin)
+  (crack, steps) = (pocket.crack, pocket.history.steps)
+  top = crack.upper_end()
+  latest = steps.last() else {
+    // A new nick or sheet counts as growing before its first step, when it has no figures to show.
+    tip = crack.tip(top)
+    return Report { activity: course(tip, gelatin.material_at(tip.point), gelatin) }
   }
 
-  Report { activity, opening: step?.way }
+  step = steps.last_where(it => it.end == top and is_fresh(it)) else latest
+  material = gelatin.material_at(step.way.to)
+  if material == :stiff and is_fresh(step) and beats_stiff(step.way) {
+    return Report { activity: :piercing, opening: step.way }
+  }
+
+  Report { activity: course(crack.tip(step.end), material, gelatin), opening: step.way }
 }
 
 // Whether a step will be under half a second old for as long as its report is shown.
 fn is_fresh(step: Step) -> Bool { step.age + ticks_between_reports <= ticks_per_second / 2 }
 
-// A tip can get through a stiff layer with less stress than this, along a scar.
-fn beats_stiff(way: Opening) -> Bool { F64(as_shown(way.stress)) > Material.stiff.strength }
+// A tip can get through a stiff layer with less stress than this, along a scar. The stress is
+// rounded as the gauge has it, so that "Breaking through!" never stands beside 160 against 160.
+fn beats_stiff(way: Opening) -> Bool { F64(in_whole_units(way.stress)) > Material.stiff.strength }
 
-// The gauge rounds thousandths to whole units.
-pub fn as_shown(thousandths: Int) -> Int { (thousandths + 500).floor_div(1000) }
+// Where a tip is going, if it isn't breaking through. `material` is what it has come to.
+fn course(tip: Tip, material: Material, gelatin: Gelatin) -> Activity {
+  if material == :seam { return :spreading }
 
-fn course(tip: Tip, gelatin: Gelatin) -> Activity {
   // This looks from a little way back, since a scar stops just short of its vent.
   trail = gelatin.scars.trail_from(tip.point - tip.heading * 4.0, tip.heading)
   if trail is some(way) and way.closeness * way.heading.dot(tip.heading) > 0.9 { return :following }
