@@ -5,12 +5,13 @@ import widgets/toasts
 import widgets/tooltips
 import ./bench { Bench }
 import ./block { Block }
+import ./caption { Caption }
 import ./card { Card }
 import ./controls { Controls }
 import ./crack { Crack }
 import ./designer { Designer }
 import ./easel { Easel, Hint }
-import ./gauge { Caption, Gauge }
+import ./gauge { Gauge }
 import ./hands
 import ./help { Help }
 import ./keys

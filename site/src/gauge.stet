@@ -1,7 +1,6 @@
 // The rule of growth, as it stands at one crack's tip.
 import ./fracture { in_whole_units }
 import ./lab
-import ./wording
 
 // The stress that fills a bar, in thousandths.
 const full_scale = 250_000
@@ -39,15 +38,4 @@ view Reading(name: Str, amount: Int?) {
       if amount is some(thousandths) { "{in_whole_units(thousandths)}" } else { "–" }
     </b>
   </div>
-}
-
-pub view Caption() {
-  live activity = lab.report.activity
-  live detail = if lab.explains_open_crack {
-    wording.open_crack_note
-  } else {
-    wording.describe_activity(@activity, lab.bench.syringe.is_empty())
-  }
-
-  <p class="caption" role="status"><strong>{@activity.title}</strong>" {@detail}"</p>
 }

@@ -7,21 +7,21 @@ import ./grip { ticks_per_second }
 import ./history { Step }
 import ./pocket { Pocket, syrup_in }
 
-pub table Activity | title: Str          | detail: Str {
-  waiting          | "Ready."            | "Tap Inject for one shot of syrup, or hold it for more."
-  finished         | "All out."          | "The cracks have closed, but the next one may follow a scar."
-  healed           | "Healed."           | "The gelatin has knit together, so the next shot meets it unbroken."
-  rising           | "Rising."           | "The light syrup splits the gelatin ahead, and the tail pinches shut."
-  following        | "On an old scar."   | "The gelatin is weaker here, so the crack keeps to it."
-  flattening       | "Running sideways." | "A flat crack gets little lift, and soon slows down."
-  spreading        | "Spreading."        | "The stiff layer is too strong, so the syrup runs under it as a sill."
-  piercing         | "Breaking through!" | "The stress at the tip beats even the stiff layer."
-  joining          | "Joining."          | "Two cracks have met, and the syrup gathers in one of them."
-  erupting         | "Erupting!"         | "The glitter rides out with the syrup, as diamonds do in magma."
-  stalled          | "Stalled."          | "The tip is too weak. It needs more syrup, a stretch or a jiggle."
-  pinned           | "Pinned."           | "The gelatin right under a thumb is pressed shut."
-  pooled           | "Pooled."           | "More syrup feeds a sill, and a hard stretch can break its roof."
-}
+// caption.stet has the words for each of these.
+pub type Activity =
+  | waiting
+  | finished
+  | healed
+  | rising
+  | following
+  | flattening
+  | spreading
+  | piercing
+  | joining
+  | erupting
+  | stalled
+  | pinned
+  | pooled
 
 pub fn Activity.is_holdup(self) -> Bool { self is :stalled | :pinned | :pooled }
 

@@ -1,8 +1,7 @@
-// What the page says about each experiment, and how it's going.
+// What the card says about each experiment, and how it's going.
 import ./experiment { Experiment }
 import ./goal { Goal }
 import ./lesson { Lesson }
-import ./report { Activity }
 
 // A design that asks a question needs no other introduction.
 pub fn introduce(lesson: Lesson) -> Text {
@@ -47,16 +46,5 @@ pub fn describe_progress(goal: Goal, progress: Int) -> Text {
     :spill(flecks, _) if goal.flags() is none => "Flecks erupted: {progress} (goal {flecks})"
     :spill(flecks, _) => "Flecks between flags: {progress} (goal {flecks})"
     :sill(centimeters) => "Longest sill: {progress} cm (goal {centimeters})"
-  }
-}
-
-pub const open_crack_note: Text = "A crack can’t heal while there’s syrup in it."
-
-// There can only be a next crack while there's syrup for one.
-pub fn describe_activity(activity: Activity, is_syringe_empty: Bool) -> Text {
-  match activity {
-    :finished if is_syringe_empty => "The cracks have closed, and the syringe is empty."
-    :healed if is_syringe_empty => "The gelatin has knit together, and the syringe is empty."
-    else => activity.detail
   }
 }
