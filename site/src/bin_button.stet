@@ -2,7 +2,8 @@
 // half of a double click or tap has to leave alone.
 import browser
 import icons { Icon }
-import ./geometry { Vector, distance, xy }
+import ./geometry { Vector, distance }
+import ./pointer { heard_in_window, place_in_window }
 import ./studio
 
 // Where in the window a pointer has pressed a bin, for half a second afterward.
@@ -16,7 +17,7 @@ pub view BinButton(at: Int) {
     class="ghost icon small"
     aria-label="Remove layer {at + 1}"
     on.click={
-      if event.click_count > 0 { @first_press = xy(event.client_x, event.client_y) }
+      if event.click_count > 0 { @first_press = place_in_window(event) }
       studio.revise(:remove_layer(at))
       Window.focus("add-layer")
     }
@@ -40,5 +41,5 @@ task ignore_second_press {
 const double_tap_reach = 30.0
 
 fn is_near(press: MouseEvent, first: Vector) -> Bool {
-  distance(first, xy(press.client_x, press.client_y)) < double_tap_reach
+  distance(first, heard_in_window(press)) < double_tap_reach
 }

@@ -41,7 +41,8 @@ pub view Controls() {
 }
 
 // A pointer holds the plunger for as long as it's down. A click that comes from the keyboard has
-// no count, and gives one shot.
+// no count, and gives one shot. The empty `on.pointermove` makes the button follow a pointer
+// that slides off it, or it would never hear that one lift.
 view InjectButton() {
   <button
     class="primary inject"

@@ -3,8 +3,8 @@
 import ./change { Change }
 import ./geometry { Vector }
 import ./handles { Handle, Hit, Place, draw_layer, hit_at, is_at_bin, plant_flags }
-import ./hands { place_of }
 import ./picture/shape { Shape }
+import ./pointer { place_in_picture }
 import ./studio
 
 // `from` is where the pointer went down, and `start` is where the handle was then.
@@ -20,11 +20,11 @@ pub live is_over_bin = @drag is some(Drag { hit: :handle(:layer(_)), is_at_bin: 
 // A drag has to go this far across to make something, so that a tap doesn't.
 const least_stroke = 10
 
-fn point_of(event: PointerEvent) -> Vector { Shape {}.point_under(place_of(event)) }
+fn point_of(event: PointerEvent) -> Vector { Shape {}.point_under(place_in_picture(event)) }
 
 pub fn take_hold(event: PointerEvent) {
   if event.button != 0 or @drag is not none { return }
-  hit = hit_at(place_of(event), studio.design) else return
+  hit = hit_at(place_in_picture(event), studio.design) else return
   from = point_of(event)
   start = if hit is :handle(handle) {
     handle.place_in(studio.design) else return
@@ -37,7 +37,7 @@ pub fn take_hold(event: PointerEvent) {
 
 pub fn move(event: PointerEvent) {
   held = copy @drag else {
-    @hovered = hit_at(place_of(event), studio.design)
+    @hovered = hit_at(place_in_picture(event), studio.design)
     return
   }
 
@@ -50,7 +50,7 @@ pub fn move(event: PointerEvent) {
     :bare_top => make(plant_flags(studio.design, held.start, moved.x > 0)) else return
   }
 
-  @drag = Drag { ..held, hit: :handle(handle), is_at_bin: is_at_bin(place_of(event)) }
+  @drag = Drag { ..held, hit: :handle(handle), is_at_bin: is_at_bin(place_in_picture(event)) }
   wanted = Place { x: held.start.x + moved.x, y: held.start.y + moved.y }
   if handle.drag(studio.design, wanted) is some(change) { studio.revise(change) }
 }

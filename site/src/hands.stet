@@ -1,19 +1,19 @@
 // What each pointer or key has hold of. Two fingers can work two parts at once.
-import ./geometry { Vector, xy }
+import ./geometry { Vector }
 import ./lab
 import ./parts { Part, part_at, thumb_point }
-import ./picture/shape { picture_width }
+import ./pointer { place_in_picture }
 
 // `from` is where the pointer went down, and `setting` is where the part was then.
-data Hold { part: Part, from: Vector, setting: Int }
+data Grasp { part: Part, from: Vector, setting: Int }
 
-var holds = Map<Int, Hold>()
+var grasps = Map<Int, Grasp>()
 
 // The key that's holding the plunger down, which it may share with a pointer.
 var plunger_key: Text? = none
 
 // Nothing else that's done takes a part out of a pointer's hand.
-tested claim @holds.all((_, hold) => match hold.part {
+tested claim @grasps.all((_, grasp) => match grasp.part {
   :plunger => lab.bench.is_plunger_held
   :gelatin => lab.bench.thumb is not none
   else => true
@@ -25,12 +25,8 @@ pub var hovered: Part? = none
 // How far a paddle is dragged, in the picture, to push it right in.
 const full_push_drag = 26.0
 
-pub fn place_of(event: PointerEvent) -> Vector {
-  xy(event.x, event.y) * (picture_width / event.width)
-}
-
 fn part_under(event: PointerEvent) -> Part? {
-  part = try part_at(place_of(event), lab.current_shape(), lab.bench.needle_x)
+  part = try part_at(place_in_picture(event), lab.current_shape(), lab.bench.needle_x)
   if is_free(part) { part } else { none }
 }
 
@@ -45,7 +41,7 @@ pub fn take_hold(event: PointerEvent) {
   if part_under(event) is some(part) { grab(event, part) }
 }
 
-fn is_held_by_pointer(part: Part) -> Bool { @holds.any((_, hold) => hold.part == part) }
+fn is_held_by_pointer(part: Part) -> Bool { @grasps.any((_, grasp) => grasp.part == part) }
 
 // A part can only be held by one pointer at a time.
 pub fn grab(event: PointerEvent, part: Part) {
@@ -55,23 +51,23 @@ pub fn grab(event: PointerEvent, part: Part) {
     else => lab.bench.needle_x
   }
 
-  @holds[event.id] = Hold { part, from: place_of(event), setting }
+  @grasps[event.id] = Grasp { part, from: place_in_picture(event), setting }
   if part == :plunger { lab.press_plunger() }
   if part == :gelatin { drag(event) }
 }
 
 pub fn drag(event: PointerEvent) {
-  hold = @holds.get(event.id) else {
+  grasp = @grasps.get(event.id) else {
     @hovered = part_under(event)
     return
   }
 
-  moved = place_of(event).x - hold.from.x
-  match hold.part {
-    :gelatin => lab.put_thumb(thumb_point(place_of(event), lab.current_shape()))
-    :needle => lab.move_needle(hold.setting + moved.round().to_int_clamped(-999, 999))
+  moved = place_in_picture(event).x - grasp.from.x
+  match grasp.part {
+    :gelatin => lab.put_thumb(thumb_point(place_in_picture(event), lab.current_shape()))
+    :needle => lab.move_needle(grasp.setting + moved.round().to_int_clamped(-999, 999))
     :paddle(side) => {
-      push = F64(hold.setting) + 100.0 * side.inward * moved / full_push_drag
+      push = F64(grasp.setting) + 100.0 * side.inward * moved / full_push_drag
 
       // Fives match the sliders, and make it easy to find rest again.
       lab.push_paddle(side, 5 * (push / 5.0).round().to_int_clamped(-99, 99))
@@ -81,7 +77,7 @@ pub fn drag(event: PointerEvent) {
 }
 
 pub fn let_go(event: PointerEvent) {
-  if @holds.swap_remove(event.id) is some(hold) { release(hold.part) }
+  if @grasps.swap_remove(event.id) is some(grasp) { release(grasp.part) }
 }
 
 // A key is known by its place, since Option, AltGr or a change of layout can rename it while it's
@@ -114,7 +110,7 @@ pub fn release(part: Part) {
 }
 
 pub fn let_go_of_everything() {
-  @holds = Map()
+  @grasps = Map()
   @plunger_key = none
   release(:gelatin)
   release(:plunger)

@@ -1,10 +1,9 @@
 // A button that takes a tap even while another finger is down, when a browser makes no click of it.
-import ./geometry { Vector, distance, xy }
+import ./geometry { Vector, distance }
+import ./pointer { place_in_window }
 
 // A finger that strays this many pixels is swiping.
 const shortest_swipe = 15.0
-
-fn place_of(event: PointerEvent) -> Vector { xy(event.client_x, event.client_y) }
 
 pub view TapButton(on.press, children: view(), ...button) {
   // Where each finger that may yet tap came down.
@@ -21,13 +20,13 @@ pub view TapButton(on.press, children: view(), ...button) {
     class="tap"
     on.pointermove={
       from = @fingers.get(event.id) else return
-      if distance(from, place_of(event)) >= shortest_swipe { forget(event) }
+      if distance(from, place_in_window(event)) >= shortest_swipe { forget(event) }
     }
   >
     <button
       on.pointerdown={
         @was_touched = event.touch
-        if event.touch { @fingers[event.id] = place_of(event) }
+        if event.touch { @fingers[event.id] = place_in_window(event) }
       }
       on.pointerup={if @fingers.swap_remove(event.id) is not none { on.press() }}
       on.pointercancel={forget(event)}
