@@ -32,9 +32,10 @@ claim never uses Crack.at_needle except [Block.inject]
 claim never uses Crack.grow except [Block.move_cracks]
 claim never uses Block.move_cracks except [Bench.tick]
 
-// Only hands knows whether another hand still has hold of a part, so only it may let one go.
+// Only hands knows what has hold of a part, so only it may let one go, or put the thumb down.
 claim never uses lab.release_plunger except [hands.release]
 claim never uses lab.lift_thumb except [hands.release]
+claim never uses lab.put_thumb except [hands.drag, hands.move_thumb]
 
 // Nobody's design is replaced without their say-so, and only reaching a goal ticks it.
 claim before studio.replace_design(_) { dialog.confirm returned true }

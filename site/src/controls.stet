@@ -10,9 +10,7 @@ import ./tap_button { TapButton }
 
 pub view Controls() {
   <section class="controls" aria-label="Controls">
-    // A press would take the focus from the block, and so lift a thumb that the arrow keys put
-    // down.
-    <div class="actions" on.mousedown={if lab.bench.thumb is not none { event.prevent_default() }}>
+    <div class="actions" on.mousedown={hands.keep_thumb_down(event)}>
       <InjectButton/>
       <TapButton data-tip="Shake a stalled crack loose" data-tip-keys="J" on.press={lab.jiggle()}>
         <Icon name={icons.waves}/>"Jiggle"

@@ -1,7 +1,8 @@
 // What each pointer or key has hold of. Two fingers can work two parts at once.
-import ./geometry { Vector }
+import browser
+import ./geometry { Vector, xy }
 import ./lab
-import ./parts { Part, part_at, thumb_point }
+import ./parts { Part, part_at, thumb_point, within_block }
 import ./pointer { place_in_picture }
 
 // `from` is where the pointer went down, and `setting` is where the part was then.
@@ -102,8 +103,37 @@ pub fn lift_key(event: KeyEvent) {
   }
 }
 
+// The arrow keys move the thumb from wherever it is, or else from the middle of the block. It then
+// stays down with no key held, until Escape or until the block loses the focus.
+pub fn move_thumb(event: KeyEvent) {
+  step = match event.key {
+    "ArrowLeft" => xy(-10.0, 0.0)
+    "ArrowRight" => xy(10.0, 0.0)
+    "ArrowUp" => xy(0.0, 10.0)
+    "ArrowDown" => xy(0.0, -10.0)
+    else => return
+  }
+
+  event.prevent_default()
+  lab.put_thumb(within_block((lab.bench.thumb else xy(200.0, 120.0)) + step))
+}
+
+pub fn let_go_of_thumb() { release(:gelatin) }
+
+// This listens on the window, since a tooltip keeps Escape from the canvas, and one shows while the
+// pointer rests on a button.
+task let_go_on_escape {
+  window.on_keydown(it => if it.key == "Escape" { let_go_of_thumb() }, capture: true)
+  await until false
+}
+
+// Stops a press on a button from taking the focus, which would lift the arrow keys' thumb.
+pub fn keep_thumb_down(press: PointerEvent) {
+  if lab.bench.thumb is not none { press.prevent_default() }
+}
+
 // Lets a part go, unless something still has hold of it.
-pub fn release(part: Part) {
+fn release(part: Part) {
   if is_held_by_pointer(part) { return }
   if part == :gelatin { lab.lift_thumb() }
   if part == :plunger and @plunger_key is none { lab.release_plunger() }

@@ -1,10 +1,8 @@
-// The keyboard's shortcuts, and the arrow keys that move the thumb.
+// The keyboard's shortcuts.
 import widgets/shortcuts { Command }
-import ./geometry { xy }
 import ./hands
 import ./lab
 import ./notebook
-import ./parts { within_block }
 import ./stage
 
 pub table Shortcut | label: Str                         | keys: Str {
@@ -45,18 +43,4 @@ pub fn press(event: KeyEvent) {
 fn nudge_paddles(left: Int, right: Int) {
   lab.push_paddle(:left, lab.push_of(:left) + left)
   lab.push_paddle(:right, lab.push_of(:right) + right)
-}
-
-// The first arrow puts the thumb down in the middle of the block.
-pub fn move_thumb(event: KeyEvent) {
-  step = match event.key {
-    "ArrowLeft" => xy(-10.0, 0.0)
-    "ArrowRight" => xy(10.0, 0.0)
-    "ArrowUp" => xy(0.0, 10.0)
-    "ArrowDown" => xy(0.0, -10.0)
-    else => return
-  }
-
-  event.prevent_default()
-  lab.put_thumb(within_block((lab.bench.thumb else xy(200.0, 120.0)) + step))
 }

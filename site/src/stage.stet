@@ -2,7 +2,6 @@
 import browser
 import ./experiment { Tool }
 import ./hands
-import ./keys
 import ./lab
 import ./notebook
 import ./picture/polariscope { new_film }
@@ -14,12 +13,6 @@ pub var shows_stress = false
 pub fn toggle_stress() { @shows_stress = not @shows_stress }
 
 pub view Stage() {
-  // A tooltip keeps Escape from the canvas, and one shows while the pointer rests on a button.
-  task lift_thumb_on_escape {
-    window.on_keydown(it => if it.key == "Escape" { hands.release(:gelatin) }, capture: true)
-    await until false
-  }
-
   <canvas
     role="application"
     tabindex="0"
@@ -32,8 +25,8 @@ pub view Stage() {
     on.pointerup={hands.let_go(event)}
     on.pointercancel={hands.let_go(event)}
     on.contextmenu.prevent={}
-    on.keydown={keys.move_thumb(event)}
-    on.blur={hands.release(:gelatin)}
+    on.keydown={hands.move_thumb(event)}
+    on.blur={hands.let_go_of_thumb()}
   ></canvas>
 }
 
