@@ -17,7 +17,7 @@ import ./help { Help }
 import ./keys
 import ./lab
 import ./ledger { Ledger }
-import ./notebook
+import ./run
 import ./sharing { BrowserCopier, Copier, LinkNotice }
 import ./sound
 import ./stage { Stage }
@@ -39,7 +39,7 @@ claim never uses lab.put_thumb except [hands.drag, hands.move_thumb]
 
 // Nobody's design is replaced without their say-so, and only reaching a goal ticks it.
 claim before studio.replace_design(_) { dialog.confirm returned true }
-claim never uses studio.note_solved except [notebook.check_goal]
+claim never uses studio.note_solved except [run.check_goal]
 
 view Page() {
   var shows_help = false
@@ -63,7 +63,7 @@ view Page() {
     <main>
       <LinkNotice/>
       <tabs.Panel id="experiments" class="bench">
-        if notebook.is_designing {
+        if run.is_designing {
           <div class="stage easel"><Easel/><Toolbar/><Hint/></div>
           <div class="panel"><Designer/></div>
         } else {

@@ -3,15 +3,15 @@ import icons { Icon }
 import ./experiment { Recipe }
 import ./goal { Goal }
 import ./lab
-import ./notebook
+import ./run
 import ./sharing { CopyLinkButton, EditCopyButton }
 import ./wording
 
 pub view Card() {
-  <section class="brief {notebook.outcome.name}" aria-label="This experiment">
+  <section class="brief {run.outcome.name}" aria-label="This experiment">
     <header>
       <h2>{lab.lesson.title()}</h2>
-      <button class="ghost small" on.click={notebook.begin(lab.lesson)}>
+      <button class="ghost small" on.click={run.begin(lab.lesson)}>
         <Icon name={icons.rotate_ccw}/>
         "Fresh block"
       </button>
@@ -30,7 +30,7 @@ pub view Card() {
 view Brief() {
   <p aria-live="polite">
     <span class="question">{lab.lesson.question()}</span>
-    match notebook.outcome {
+    match run.outcome {
       :open
         if lab.lesson.goal() is none
           and lab.bench.syringe.is_empty() => "The syringe is empty. A fresh block comes with a full one."
@@ -48,7 +48,7 @@ view DesignButton() {
   <button
     id="design"
     on.click={
-      notebook.go_to_design()
+      run.go_to_design()
       Window.focus("try-it")
     }
   >
@@ -59,13 +59,13 @@ view DesignButton() {
 view Progress(goal: Goal) {
   <div class="goal">
     <div>
-      <span>{wording.describe_progress(goal, notebook.progress)}</span>
+      <span>{wording.describe_progress(goal, run.progress)}</span>
       <div class="bar">
-        <div style.width="{min(100 * notebook.progress / goal.needed(), 100)}%"></div>
+        <div style.width="{min(100 * run.progress / goal.needed(), 100)}%"></div>
       </div>
     </div>
-    if notebook.outcome == :reached and lab.lesson is :built_in(experiment) {
-      <button class="small" on.click={notebook.begin(:built_in(experiment.next() else :free_play))}>
+    if run.outcome == :reached and lab.lesson is :built_in(experiment) {
+      <button class="small" on.click={run.begin(:built_in(experiment.next() else :free_play))}>
         if experiment.next() is none { "Play on" } else { "Next" }
         <Icon name={icons.arrow_right}/>
       </button>
@@ -76,7 +76,7 @@ view Progress(goal: Goal) {
 view Recipes() {
   <div class="segmented" role="group" aria-label="Pour a new block">
     for recipe in Recipe.all {
-      <button aria-pressed={recipe == notebook.recipe} on.click={notebook.pour(recipe)}>
+      <button aria-pressed={recipe == run.recipe} on.click={run.pour(recipe)}>
         {recipe.title}
       </button>
     }

@@ -5,7 +5,7 @@ import ./cargo { Cargo }
 import ./change { Change, new_aim }
 import ./design { Aim, Slab, place_step }
 import ./experiment { Tool }
-import ./notebook
+import ./run
 import ./sharing { CopyLinkButton }
 import ./studio { Topic }
 
@@ -55,7 +55,7 @@ view Words() {
         id="try-it"
         class="primary"
         on.click={
-          notebook.try_design()
+          run.try_design()
           Window.focus("design")
         }
       >

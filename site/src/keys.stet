@@ -2,7 +2,7 @@
 import widgets/shortcuts { Command }
 import ./hands
 import ./lab
-import ./notebook
+import ./run
 import ./stage
 
 pub table Shortcut | label: Str                         | keys: Str {
@@ -24,7 +24,7 @@ var listener = shortcuts.Listener()
 
 pub fn press(event: KeyEvent) {
   shortcut = @listener.press(event, @commands) else return
-  if notebook.is_designing and shortcut != :polarize { return }
+  if run.is_designing and shortcut != :polarize { return }
   match shortcut {
     :steer_left => nudge_paddles(10, -10)
     :steer_right => nudge_paddles(-10, 10)
@@ -36,7 +36,7 @@ pub fn press(event: KeyEvent) {
     :inject => hands.hold_plunger(event)
     :heal => lab.heal()
     :polarize => stage.toggle_stress()
-    :fresh_block => notebook.begin(lab.lesson)
+    :fresh_block => run.begin(lab.lesson)
   }
 }
 

@@ -1,27 +1,7 @@
-// Which lesson is on the bench, how it's going, and which have ever been solved.
+// Which experiments have ever been solved in this browser.
 import json { Json }
 import storage
-import widgets/toasts
-import ./experiment { Experiment, Recipe }
-import ./goal { Outcome }
-import ./hands
-import ./lab
-import ./lesson { Lesson }
-import ./sound
-import ./studio
-
-pub var recipe = Recipe.shelf
-
-// A sill may drain away again, so these keep the best that this block has done.
-pub var progress = 0
-pub var outcome = Outcome.open
-
-// Meanwhile the bench is put away, and its clock stops.
-pub var is_designing = false
-
-tested claim if @is_designing {
-  lab.bench.block.injected.is_empty() and not lab.bench.is_pumping()
-}
+import ./experiment { Experiment }
 
 // Experiments are saved by name, so that adding or removing one loses nothing.
 data Record { solved: List<Text> = [] }
@@ -31,56 +11,6 @@ live record = storage.slot("notebook", Record {})
 
 pub fn is_solved(experiment: Experiment) -> Bool { @record.value.solved.has(experiment.name) }
 
-pub fn begin(lesson: Lesson) {
-  hands.let_go_of_everything()
-  lab.set_up(lesson, @recipe)
-  @progress = 0
-  @outcome = :open
-  @is_designing = false
-}
-
-pub fn pour(chosen: Recipe) {
-  @recipe = chosen
-  begin(:built_in(:free_play))
-}
-
-// Goes back to how the page is when it opens.
-pub fn open_as_usual() {
-  pour(:shelf)
-  lab.set_up_opening()
-}
-
-// Pressing the button can be what ends an entry, which leaves no time to read its refusal.
-pub fn try_design() {
-  if studio.refusal is some(refusal) {
-    toasts.show("Your last change wasn’t made. {refusal.reason}", kind: :warning)
-  }
-
-  begin(:own(studio.design))
-}
-
-pub fn go_to_design() {
-  begin(:own(studio.design))
-  studio.forget_refusal()
-  @is_designing = true
-}
-
-pub fn check_goal() {
-  lesson = lab.lesson
-  goal = lesson.goal() else return
-  @progress = max(@progress, goal.progress(lab.bench.block))
-  if @outcome != :open { return }
-  @outcome = goal.outcome(lab.bench)
-  if @outcome != :reached { return }
-  sound.fanfare()
-  toasts.show("Solved: {lesson.title()}", kind: :success)
-  match lesson {
-    :built_in(experiment) => remember(experiment)
-    :own(design) => studio.note_solved(design)
-    :shared(_) => return
-  }
-}
-
-fn remember(experiment: Experiment) {
+pub fn note_solved(experiment: Experiment) {
   @record.change(it => if not it.solved.has(experiment.name) { it.solved.push(experiment.name) })
 }

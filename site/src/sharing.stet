@@ -8,7 +8,7 @@ import ./design { Design }
 import ./hands
 import ./lab
 import ./link { design_in, fragment_for }
-import ./notebook
+import ./run
 import ./studio
 
 // The design in the page's address, which has a tab of its own.
@@ -22,9 +22,9 @@ task open_link {
   @received = design_in(router.fragment())
   @is_link_refused = @received is none and not router.fragment().is_empty()
   if @received is some(design) {
-    notebook.begin(:shared(design))
+    run.begin(:shared(design))
   } else if @is_link_refused or lab.lesson is :shared(_) {
-    notebook.open_as_usual()
+    run.open_as_usual()
   }
 }
 
@@ -100,7 +100,7 @@ action edit_copy(design: Design) {
   )
   if not is_accepted { return }
   studio.replace_design(design)
-  notebook.go_to_design()
+  run.go_to_design()
   Window.focus("try-it")
 }
 

@@ -3,10 +3,10 @@ import browser
 import ./experiment { Tool }
 import ./hands
 import ./lab
-import ./notebook
 import ./picture/polariscope { new_film }
 import ./picture/scene
 import ./picture/shape { picture_height, picture_width }
+import ./run
 
 pub var shows_stress = false
 
@@ -39,7 +39,7 @@ fn animate(canvas: HTMLCanvasElement) {
     scene.draw(pen, lab.bench, lab.spray, look(film))
     now = await Window.next_frame()
     lab.pass_time((now - last_frame) / 1000.0)
-    notebook.check_goal()
+    run.check_goal()
     last_frame = now
   }
 }
@@ -49,7 +49,7 @@ fn look(film: OffscreenCanvas) -> scene.Look {
     shape: lab.current_shape(),
     goal: lab.lesson.goal(),
     free_tools: Tool.all.filter(tool => lab.can_use(tool)),
-    is_solved: notebook.outcome == :reached,
+    is_solved: run.outcome == :reached,
     film: if @shows_stress { film } else { none },
   }
 }

@@ -6,6 +6,7 @@ import ./experiment { Experiment }
 import ./lab
 import ./lesson { Lesson }
 import ./notebook
+import ./run
 import ./sharing
 import ./studio
 
@@ -27,9 +28,9 @@ fn all_tabs() -> List<Tab> {
 fn select(tab: Tab) {
   if tab == tab_of(lab.lesson) { return }
   match tab {
-    :built_in(experiment) => notebook.begin(:built_in(experiment))
-    :own => notebook.go_to_design()
-    :shared(design) => notebook.begin(:shared(design))
+    :built_in(experiment) => run.begin(:built_in(experiment))
+    :own => run.go_to_design()
+    :shared(design) => run.begin(:shared(design))
   }
 }
 
