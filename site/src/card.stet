@@ -19,7 +19,8 @@ pub view Card() {
     <Brief/>
     if lab.lesson.goal() is some(goal) { <Progress goal={goal}/> }
     match lab.lesson {
-      :built_in(experiment) => if experiment == :free_play { <Recipes/> }
+      :free_play(recipe) => <Recipes chosen={recipe}/>
+      :built_in(_) => {}
       :own(design) => <footer><DesignButton/><CopyLinkButton design={design}/></footer>
       :shared(design) => <footer><EditCopyButton design={design}/></footer>
     }
@@ -65,7 +66,7 @@ view Progress(goal: Goal) {
       </div>
     </div>
     if run.outcome == :reached and lab.lesson is :built_in(experiment) {
-      <button class="small" on.click={run.begin(:built_in(experiment.next() else :free_play))}>
+      <button class="small" on.click={run.go_on_from(experiment)}>
         if experiment.next() is none { "Play on" } else { "Next" }
         <Icon name={icons.arrow_right}/>
       </button>
@@ -73,10 +74,10 @@ view Progress(goal: Goal) {
   </div>
 }
 
-view Recipes() {
+view Recipes(chosen: Recipe) {
   <div class="segmented" role="group" aria-label="Pour a new block">
     for recipe in Recipe.all {
-      <button aria-pressed={recipe == run.recipe} on.click={run.pour(recipe)}>
+      <button aria-pressed={recipe == chosen} on.click={run.begin(:free_play(recipe))}>
         {recipe.title}
       </button>
     }

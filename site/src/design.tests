@@ -1,5 +1,5 @@
 import ./bench { NeedleX, run }
-import ./experiment { lay_out }
+import ./experiment { Experiment, Recipe }
 import ./gelatin { Layer }
 import ./grip { Paddles, ticks_per_second }
 
@@ -92,7 +92,7 @@ fn with_layer(left: Int, right: Int, y: Int, drops: Int, needle_x: Int) -> Desig
 }
 
 test "a layer is measured as Shelf's is, and an end at a side runs on through it" {
-  expect with_layer(230, 350, 140, 1200, 150).pour() == lay_out(:free_play, :shelf)
+  expect with_layer(230, 350, 140, 1200, 150).pour() == Recipe.shelf.pour()
   expect ledge.pour().block.gelatin.layers == [Layer { left: -60.0, right: 250.0, y: 120.0 }]
   expect with_layer(5, 400, 30, 10, 20).pour().block.gelatin.layers
     == [Layer { left: 5.0, right: 460.0, y: 30.0 }]
@@ -127,7 +127,7 @@ test "the first design with 45 drops spills them all at 15.3" {
 test "a design that's laid out as Lid is plays as Lid does, tick for tick" {
   set_time_limit(120s)
   is_stretched = each(false, true)
-  var benches = [with_layer(0, 400, 165, 180, 200).pour(), lay_out(:lid, :plain)]
+  var benches = [with_layer(0, 400, 165, 180, 200).pour(), Experiment.lid.pour()]
   for tick in 0..51 * ticks_per_second {
     for edit bench in benches {
       if is_stretched { bench.paddles = Paddles { left: -100, right: -100 } }

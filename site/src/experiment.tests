@@ -3,20 +3,18 @@ import ./goal { Outcome }
 import ./grip { Paddles }
 
 fn start(experiment: Experiment, shots: Int, needle_x: NeedleX? = none) -> Bench {
-  var bench = lay_out(experiment, :plain)
+  var bench = experiment.pour()
   bench.move_needle(needle_x else experiment.needle_x)
   for _ in 0..shots { bench.shoot() }
   bench
 }
 
-fn outcome(experiment: Experiment, bench: Bench) -> Outcome {
-  (goal_of(experiment) else panic("no goal")).outcome(bench)
-}
+fn outcome(experiment: Experiment, bench: Bench) -> Outcome { goal_of(experiment).outcome(bench) }
 
 const stretch = Paddles { left: -100, right: -100 }
 
 test "no experiment is solved just by injecting" {
-  experiment = Experiment.all[each(1..Experiment.all.size)]
+  experiment = Experiment.all[each(0..Experiment.all.size)]
   var bench = start(experiment, each(1, 2, 3, 8))
   for _ in 0..40 {
     run(edit bench, 1.0)
@@ -93,7 +91,7 @@ test "after a miss has healed, the next shot comes out between the flags of Stee
 test "healing leaves Scars with just its old scars, even after a crack has crossed or followed one" {
   var bench = start(:scars, 1, needle_x: each(40, 70, 115, 140, 245))
   run(edit bench, 50.0)
-  poured = lay_out(:scars, :plain).block.gelatin.scars
+  poured = Experiment.scars.pour().block.gelatin.scars
   expect bench.block.can_heal() == (bench.block.gelatin.scars.stitches() != poured.stitches())
   bench.heal()
   expect bench.block.gelatin.scars == poured and not bench.block.can_heal()
@@ -131,14 +129,13 @@ fn tools_in(experiment: Experiment) -> List<Tool> {
 }
 
 test tools_in {
-  :free_play => [:paddles, :thumb, :needle]
-  :steer     => [:paddles]
-  :thumb     => [:thumb]
-  :sill      => [:needle]
-  :lid       => [:paddles]
-  :shake     => [:thumb]
-  :scars     => [:needle]
-  :diamonds  => [:paddles, :thumb]
+  :steer    => [:paddles]
+  :thumb    => [:thumb]
+  :sill     => [:needle]
+  :lid      => [:paddles]
+  :shake    => [:thumb]
+  :scars    => [:needle]
+  :diamonds => [:paddles, :thumb]
 }
 
 test "two short sills don't add up to a long one" {

@@ -1,16 +1,16 @@
 // The page's state: the bench, and the clock that runs it.
-import ./bench { leftmost_needle, rightmost_needle }
-import ./experiment { Recipe, Tool, opening_bench }
+import ./bench { Bench, leftmost_needle, rightmost_needle }
+import ./experiment { Tool }
 import ./geometry { Vector }
 import ./grip { Paddles, tick_seconds }
-import ./lesson { Lesson }
+import ./lesson { Lesson, opening_bench, opening_lesson }
 import ./parts { Side }
 import ./picture/shape { Shape }
 import ./report { report_on, ticks_between_reports }
 import ./sound
 import ./spray { Spray }
 
-pub var lesson = Lesson.built_in(:free_play)
+pub var lesson = opening_lesson
 pub var bench = opening_bench()
 pub var spray = Spray()
 
@@ -22,18 +22,12 @@ pub var report = report_on(@bench.block)
 // Time that has passed, but doesn't yet make a whole tick.
 var spare_seconds = 0.0
 
-pub fn set_up(chosen: Lesson, recipe: Recipe) {
+pub fn set_up(chosen: Lesson, take poured: Bench) {
   @lesson = chosen
-  @bench = chosen.pour(recipe)
+  @bench = poured
   @spray = Spray()
   @report = report_on(@bench.block)
   explain_open_crack.stop()
-}
-
-// Gives a fresh bench for free play the two shots that the page opens with.
-pub fn set_up_opening() {
-  @bench = opening_bench()
-  @report = report_on(@bench.block)
 }
 
 pub fn can_use(tool: Tool) -> Bool { @lesson.allows(tool) }

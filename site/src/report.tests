@@ -1,6 +1,6 @@
 import ./bench { Bench, NeedleX, run }
 import ./cargo { Cargo }
-import ./experiment { Experiment, Recipe, lay_out }
+import ./experiment { Experiment, Recipe }
 import ./gelatin { Layer }
 import ./geometry { Vector, distance, xy }
 import ./grip { Paddles, ticks_per_second }
@@ -120,8 +120,8 @@ test "the gauge leaves out a tail that the needle has plugged, even if it's the 
   expect (reading.to - crack.point(:head)).length() < 1.01 and reading.stress <= reading.strength
 }
 
-fn shots_under_a_thumb(experiment: Experiment, recipe: Recipe, shots: Int, thumb: Vector) -> Bench {
-  var bench = lay_out(experiment, recipe)
+fn shots_under_a_thumb(poured: Bench, shots: Int, thumb: Vector) -> Bench {
+  var bench = poured
   for _ in 0..shots { bench.shoot() }
   bench.thumb = thumb
   bench
@@ -138,13 +138,13 @@ fn expect_stuck(edit bench: Bench, activity: Activity, seconds: Int) {
 }
 
 test "a crack that a thumb holds is pinned, though its tail opens and closes a millimeter" {
-  var bench = shots_under_a_thumb(:diamonds, :plain, 2, xy(80.0, 120.0))
+  var bench = shots_under_a_thumb(Experiment.diamonds.pour(), 2, xy(80.0, 120.0))
   run(edit bench, 12.0)
   expect_stuck(edit bench, :pinned, 48)
 }
 
 test "a pinned crack is soon said to be moving when the thumb lifts, and it all erupts" {
-  var bench = shots_under_a_thumb(:diamonds, :plain, 2, xy(80.0, 120.0))
+  var bench = shots_under_a_thumb(Experiment.diamonds.pour(), 2, xy(80.0, 120.0))
   run(edit bench, 20.0)
   bench.thumb = none
   run(edit bench, 1.0)
@@ -155,14 +155,14 @@ test "a pinned crack is soon said to be moving when the thumb lifts, and it all 
 }
 
 test "a sill that gets nowhere has pooled, though an end opens and closes" {
-  var bench = shots_under_a_thumb(:free_play, :cake, 3, xy(180.0, 100.0))
+  var bench = shots_under_a_thumb(Recipe.cake.pour(), 3, xy(180.0, 100.0))
   run(edit bench, 20.0)
   expect_stuck(edit bench, :pooled, 20)
   expect bench.block.inside().syrup == 90
 }
 
 test "a stuck crack whose tail opens and closes gives up the report to a smaller one that moves" {
-  var bench = shots_under_a_thumb(:free_play, :shelf, 2, xy(380.0, 160.0))
+  var bench = shots_under_a_thumb(Recipe.shelf.pour(), 2, xy(380.0, 160.0))
   run(edit bench, 18.0)
   expect_stuck(edit bench, :pinned, 2)
 
@@ -177,7 +177,7 @@ test "a stuck crack whose tail opens and closes gives up the report to a smaller
 }
 
 test "a sill whose ends both open and close has pooled, and the gauge never says that it grows" {
-  var bench = shots_under_a_thumb(:free_play, :cake, 2, xy(110.0, 150.0))
+  var bench = shots_under_a_thumb(Recipe.cake.pour(), 2, xy(110.0, 150.0))
   run(edit bench, 10.0)
   bench.move_needle(240)
   for _ in 0..2 { bench.shoot() }
@@ -238,7 +238,7 @@ fn expect_true_reports(edit bench: Bench, seconds: Int) {
 test "wherever a thumb presses along a layer, a stuck sill is never said to be moving" {
   set_time_limit(120s)
   thumb = xy(10.0 * F64(each(8..30)), each(100.0, 110.0))
-  var bench = shots_under_a_thumb(:free_play, :cake, 3, thumb)
+  var bench = shots_under_a_thumb(Recipe.cake.pour(), 3, thumb)
   expect_true_reports(edit bench, 20)
 }
 
@@ -258,7 +258,7 @@ test "however it's handled, the report says that cracks are stuck just when they
   turns: [Turn; 3],
 ) {
   set_time_limit(120s)
-  var bench = lay_out(:free_play, recipe)
+  var bench = recipe.pour()
   for turn in turns {
     take_turn(edit bench, turn)
     expect_true_reports(edit bench, 12)
@@ -266,7 +266,7 @@ test "however it's handled, the report says that cracks are stuck just when they
 }
 
 test "a sill is spreading once its upper tip has stopped in the layer, and its other end runs on" {
-  var bench = lay_out(:free_play, :cake)
+  var bench = Recipe.cake.pour()
   bench.paddles = Paddles { left: -100, right: 100 }
   bench.move_needle(380)
   run(edit bench, 2.0)
@@ -282,7 +282,7 @@ test "a sill is spreading once its upper tip has stopped in the layer, and its o
 }
 
 test "a crack that has broken through is rising, though its tail still opens and closes in the lid" {
-  var bench = lay_out(:lid, :plain)
+  var bench = Experiment.lid.pour()
   for _ in 0..2 { bench.shoot() }
   run(edit bench, 20.0)
   bench.paddles = Paddles { left: -100, right: -100 }
@@ -291,7 +291,7 @@ test "a crack that has broken through is rising, though its tail still opens and
 }
 
 test "a tip that a scar lets through a stiff layer, with less stress than the layer's, is on a scar" {
-  var bench = lay_out(:free_play, :shelf)
+  var bench = Recipe.shelf.pour()
   bench.move_needle(320)
   bench.paddles = Paddles { left: -90, right: -90 }
   bench.shoot()
@@ -345,7 +345,7 @@ test "however it's handled, only a tip that's splitting a stiff layer is said to
   stretch: Stretch,
 ) {
   set_time_limit(120s)
-  var bench = lay_out(:free_play, recipe), reached = List<(Vector, Int)>()
+  var bench = recipe.pour(), reached = List<(Vector, Int)>()
   for turn in turns {
     take_turn(edit bench, turn)
     expect_true_tips(edit bench, edit reached, 6)

@@ -1,15 +1,17 @@
 // The run in progress: how it begins, and how near it has come to its goal.
 import widgets/toasts
-import ./experiment { Recipe }
+import ./bench { Bench }
+import ./experiment { Experiment }
 import ./goal { Outcome }
 import ./hands
 import ./lab
-import ./lesson { Lesson }
+import ./lesson { Lesson, opening_bench, opening_lesson }
 import ./notebook
 import ./sound
 import ./studio
 
-pub var recipe = Recipe.shelf
+// Free play comes back with the recipe that it last had.
+var last_free_play = opening_lesson
 
 // A sill may drain away again, so these keep the best that this block has done.
 pub var progress = 0
@@ -22,24 +24,27 @@ tested claim if @is_designing {
   lab.bench.block.injected.is_empty() and not lab.bench.is_pumping()
 }
 
-pub fn begin(lesson: Lesson) {
+// Every run after the one that the page opens with starts here.
+fn start(lesson: Lesson, take bench: Bench) {
   hands.let_go_of_everything()
-  lab.set_up(lesson, @recipe)
+  lab.set_up(lesson, bench)
   @progress = 0
   @outcome = :open
   @is_designing = false
+  if lesson is :free_play(_) { @last_free_play = lesson }
 }
 
-pub fn pour(chosen: Recipe) {
-  @recipe = chosen
-  begin(:built_in(:free_play))
+// Begins a lesson with a fresh block.
+pub fn begin(lesson: Lesson) { start(lesson, lesson.pour()) }
+
+pub fn go_to_free_play() { begin(@last_free_play) }
+
+pub fn go_on_from(experiment: Experiment) {
+  if experiment.next() is some(next) { begin(:built_in(next)) } else { go_to_free_play() }
 }
 
 // Goes back to how the page is when it opens.
-pub fn open_as_usual() {
-  pour(:shelf)
-  lab.set_up_opening()
-}
+pub fn open_as_usual() { start(opening_lesson, opening_bench()) }
 
 // Pressing the button can be what ends an entry, which leaves no time to read its refusal.
 pub fn try_design() {
@@ -68,6 +73,6 @@ pub fn check_goal() {
   match lesson {
     :built_in(experiment) => notebook.note_solved(experiment)
     :own(design) => studio.note_solved(design)
-    :shared(_) => return
+    :free_play(_) | :shared(_) => return
   }
 }

@@ -145,7 +145,7 @@ test "the address is shown if the browser won't copy it"
 
 test "the longest title's tab is in view on a phone, a tablet and a laptop, beside every tick" {
   tab = open_tab(address_of(Draft { ..first_design, title: "W".repeat(40) }))
-  tab.store(:local, "notebook", json.fill(`{"solved": ?}`, Experiment.all[1..].map(it => it.name)))
+  tab.store(:local, "notebook", json.fill(`{"solved": ?}`, Experiment.all.map(it => it.name)))
   tab.store(:local, "design", studio.saved_text(ledge, true))
   expect ticked_tabs(tab).size == 8
   width = each(340, 600, 860, 1280)

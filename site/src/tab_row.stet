@@ -10,16 +10,18 @@ import ./run
 import ./sharing
 import ./studio
 
-type Tab = built_in(Experiment) | own | shared(Design)
+type Tab = free_play | built_in(Experiment) | own | shared(Design)
 
 table tab_of(lesson: Lesson) -> Tab {
+  :free_play(_)         => :free_play
   :built_in(experiment) => :built_in(experiment)
   :own(_)               => :own
   :shared(design)       => :shared(design)
 }
 
 fn all_tabs() -> List<Tab> {
-  var all = Experiment.all.map(it => Tab.built_in(it))
+  var all: List<Tab> = [:free_play]
+  for experiment in Experiment.all { all.push(:built_in(experiment)) }
   all.push(:own)
   if sharing.received is some(design) { all.push(:shared(design)) }
   all
@@ -28,6 +30,7 @@ fn all_tabs() -> List<Tab> {
 fn select(tab: Tab) {
   if tab == tab_of(lab.lesson) { return }
   match tab {
+    :free_play => run.go_to_free_play()
     :built_in(experiment) => run.begin(:built_in(experiment))
     :own => run.go_to_design()
     :shared(design) => run.begin(:shared(design))
@@ -44,6 +47,7 @@ pub view TabRow() {
   >
     view label(tab) {
       match tab {
+        :free_play => "Free play"
         :built_in(it) => <Label title={it.title} is_solved={notebook.is_solved(it)}/>
         :own => <Label title="My block" is_solved={studio.is_solved}/>
         :shared(design) => <span class="shared">{design.title}</span>

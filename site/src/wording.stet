@@ -6,6 +6,7 @@ import ./lesson { Lesson }
 // A design that asks a question needs no other introduction.
 pub fn introduce(lesson: Lesson) -> Text {
   match lesson {
+    :free_play(_) => "Inject syrup, then drag a paddle or press on the block. Cracks curve toward whatever presses. For a challenge, pick a tab above."
     :built_in(experiment) => brief(experiment)
     _ if not lesson.question().is_empty() => ""
     _ if lesson.goal() is none => "Inject syrup, and see where it goes."
@@ -14,26 +15,24 @@ pub fn introduce(lesson: Lesson) -> Text {
 }
 
 table brief(experiment: Experiment) -> Str {
-  :free_play => "Inject syrup, then drag a paddle or press on the block. Cracks curve toward whatever presses. For a challenge, pick a tab above."
-  :steer     => "Spill the glitter between the flags. Push one paddle in, and a crack bends toward it."
-  :thumb     => "The paddles are locked. Press and hold ahead of the crack to lead it to the flags, and then let go."
-  :sill      => "Slide the needle under the stiff green layer, and spread a long sheet of syrup beneath it."
-  :lid       => "A stiff layer seals the whole block, and more syrup only pools under it. What would pull it apart?"
-  :shake     => "There’s too little syrup to rise by itself. Jiggle it, or coax it up with your thumb."
-  :scars     => "No steering this time. Find the old scar that leads to the flags, and put the needle at its foot."
-  :diamonds  => "Get round the first layer, line up under the flags, and break through the second."
+  :steer    => "Spill the glitter between the flags. Push one paddle in, and a crack bends toward it."
+  :thumb    => "The paddles are locked. Press and hold ahead of the crack to lead it to the flags, and then let go."
+  :sill     => "Slide the needle under the stiff green layer, and spread a long sheet of syrup beneath it."
+  :lid      => "A stiff layer seals the whole block, and more syrup only pools under it. What would pull it apart?"
+  :shake    => "There’s too little syrup to rise by itself. Jiggle it, or coax it up with your thumb."
+  :scars    => "No steering this time. Find the old scar that leads to the flags, and put the needle at its foot."
+  :diamonds => "Get round the first layer, line up under the flags, and break through the second."
 }
 
 // What the experiment shows about real rock.
 pub table moral(experiment: Experiment) -> Str {
-  :free_play => ""
-  :steer     => "A sheet of rising magma is a dike. It lines up with the squeeze in the crust around it."
-  :thumb     => "A volcano’s own weight does the same, and draws new dikes toward it."
-  :sill      => "That’s a sill. Hadrian’s Wall runs along one, the Great Whin Sill."
-  :lid       => "Where plates pull apart, as in Iceland, dikes split the crust with ease."
-  :shake     => "Most dikes stall underground. A large earthquake may nudge one on its way."
-  :scars     => "Magma reuses old cracks, so dikes are often found inside older dikes."
-  :diamonds  => "Kimberlite magma carries diamonds up from 150 km down, too fast for them to turn to graphite."
+  :steer    => "A sheet of rising magma is a dike. It lines up with the squeeze in the crust around it."
+  :thumb    => "A volcano’s own weight does the same, and draws new dikes toward it."
+  :sill     => "That’s a sill. Hadrian’s Wall runs along one, the Great Whin Sill."
+  :lid      => "Where plates pull apart, as in Iceland, dikes split the crust with ease."
+  :shake    => "Most dikes stall underground. A large earthquake may nudge one on its way."
+  :scars    => "Magma reuses old cracks, so dikes are often found inside older dikes."
+  :diamonds => "Kimberlite magma carries diamonds up from 150 km down, too fast for them to turn to graphite."
 }
 
 pub table describe_loss(goal: Goal) -> Str {

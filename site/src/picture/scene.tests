@@ -1,6 +1,6 @@
 // These read each fleck back from the canvas. A twin of the page's bench says where to look.
 import test_tabs { BrowserTab, wait }
-import ../experiment { lay_out }
+import ../experiment { Recipe }
 import ../geometry { Vector, distance, xy }
 import ../grip { Paddles, ticks_per_second }
 import ../page { color_at, ledger, open_lab }
@@ -16,7 +16,7 @@ fn open_squeezed() -> (BrowserTab, Twin) {
   wait(1s)
   tab.click("Plain")
   for name in ["Left paddle", "Right paddle"] { tab.type(name, "100") }
-  var twin = Twin { bench: lay_out(:free_play, :plain), spray: Spray() }
+  var twin = Twin { bench: Recipe.plain.pour(), spray: Spray() }
   twin.bench.paddles = Paddles { left: 100, right: 100 }
   twin.pass(1)
   (tab, twin)
