@@ -5,7 +5,11 @@
 :root {
   --room: #190f18;
   --surface: #261922;
+  --raised: #3a2832;
   --line: #463039;
+  --label-text: #c2aab2;
+  --body-text: #e6d7dc;
+  --knob: #c9d5e8;
   --amber: #ffc968;
   --solved: #52e0a0;
   --syrup: #f0384f;
@@ -14,11 +18,21 @@
 
 body { background: var(--room) }
 
-/* On a wide screen the picture takes all the room that the panel leaves. */
+/* The picture's size is worked out here, and the rest of the page follows from it.
+
+   A finger on the picture doesn't scroll the page. So the picture always fits the window's height,
+   and leaves 3rem to swipe on, either above or below it or else at each side. Within that, it takes
+   the room that's offered, which on a wide screen is what the panel and the header leave. */
 .lab {
+  --picture-ratio: calc(520 / 372);
   --panel-width: 21rem;
-  --stage-width: min(100vw - var(--panel-width) - 3rem, max(30rem, (100dvh - 8rem) * 520 / 372));
-  width: calc(var(--stage-width) + var(--panel-width) + 1rem);
+  --beside-panel: calc(100vw - var(--panel-width) - 3rem);
+  --least-column: min(var(--beside-panel), 30rem);
+  --offered: clamp(var(--least-column), (100dvh - 8rem) * var(--picture-ratio), var(--beside-panel));
+  --with-room-above: calc((100svh - 6rem) * var(--picture-ratio));
+  --with-room-beside: min(100vw - 6rem, (100svh - 2rem) * var(--picture-ratio));
+  --picture-width: min(var(--offered), max(var(--with-room-above), var(--with-room-beside)));
+  width: calc(max(var(--picture-width), var(--least-column)) + var(--panel-width) + 1rem);
   min-height: 100dvh;
   margin-inline: auto;
   background: var(--room);
@@ -29,7 +43,7 @@ h1 { margin: 0 auto 0 0; white-space: nowrap; font-size: 1.5rem; font-weight: 60
 
 .bench {
   display: grid;
-  grid-template-columns: var(--stage-width) var(--panel-width);
+  grid-template-columns: minmax(0, 1fr) var(--panel-width);
   gap: 1rem;
   align-items: start;
 }
@@ -37,21 +51,13 @@ h1 { margin: 0 auto 0 0; white-space: nowrap; font-size: 1.5rem; font-weight: 60
 canvas {
   display: block;
   width: 100%;
-  aspect-ratio: 520 / 372;
+  aspect-ratio: var(--picture-ratio);
   border-radius: 0.9rem;
   touch-action: none;
   user-select: none;
 }
 
-/* A finger on the picture doesn't scroll the page. So the picture always fits the window's height,
-   and leaves 3rem to swipe on, either above or below it or else at each side. */
-.stage {
-  --with-room-above: calc((100svh - 6rem) * 520 / 372);
-  --with-room-beside: min(100vw - 6rem, (100svh - 2rem) * 520 / 372);
-  position: relative;
-  width: min(100%, max(var(--with-room-above), var(--with-room-beside)));
-  margin-inline: auto;
-}
+.stage { position: relative; width: var(--picture-width); margin-inline: auto }
 
 .toolbar { position: absolute; inset: 0.6rem auto auto 0.6rem; display: flex; gap: 0.4rem }
 .toolbar button { border: 1px solid var(--line); background: rgb(25 15 24 / 0.7) }
@@ -79,7 +85,7 @@ canvas.drawable { cursor: crosshair }
 
 .actions { display: flex; flex-wrap: wrap; gap: 0.4rem }
 .actions button { flex: auto; min-width: 2.75rem; height: 2.9rem; padding-inline: 0.3rem; font-size: 1.05rem }
-.actions button:not(.primary) { background: #3a2832; font-size: 0.95rem }
+.actions button:not(.primary) { background: var(--raised); font-size: 0.95rem }
 .actions button:not(.primary):hover:not([aria-disabled=true]) { background: var(--line) }
 .tap { display: contents }
 .actions .inject { flex-grow: 2.5 }
@@ -103,7 +109,7 @@ canvas.drawable { cursor: crosshair }
 
 .slider input::-webkit-slider-runnable-track { height: 1.4rem; background: none }
 .slider input::-moz-range-track, .slider input::-moz-range-progress { background: none }
-.slider input::-moz-range-thumb { width: 1.1rem; height: 1.1rem; border: 0; border-radius: 50%; background: #c9d5e8 }
+.slider input::-moz-range-thumb { width: 1.1rem; height: 1.1rem; border: 0; border-radius: 50%; background: var(--knob) }
 
 .slider input::-webkit-slider-thumb {
   appearance: none;
@@ -112,24 +118,35 @@ canvas.drawable { cursor: crosshair }
   margin-top: 0.15rem;
   border: 0;
   border-radius: 50%;
-  background: #c9d5e8;
+  background: var(--knob);
   box-shadow: none;
 }
 
 .setting { text-align: end; font-weight: 400; font-variant-numeric: tabular-nums; color: var(--muted-foreground) }
 
-h2 { font: 600 0.72rem var(--font-sans); letter-spacing: 0.08em; text-transform: uppercase; color: #c2aab2 }
+/* A heading is the title of a dialog or of the card, unless it labels one of the panel's other
+   sections. A label is in capitals, but not the note or the button beside it. */
+h2 { font: 600 1.25rem var(--font-heading); letter-spacing: 0; color: var(--amber) }
 .panel h2 { margin: 0; display: flex; align-items: baseline; justify-content: space-between }
-.panel h2 span { font-weight: 400; letter-spacing: 0; text-transform: none; font-size: 0.8rem }
+
+.panel > :not(.brief) h2 {
+  font: 600 0.72rem var(--font-sans);
+  letter-spacing: 0.08em;
+  text-transform: uppercase;
+  color: var(--label-text);
+}
+
+.panel h2 > * { letter-spacing: 0; text-transform: none }
+.panel h2 span { font-weight: 400; font-size: 0.8rem }
 
 .account + .account { margin-top: 0.35rem }
 .account { display: grid; gap: 0.3rem; --tone: var(--syrup) }
 .account.glitter { --tone: var(--amber) }
-.account p { display: flex; justify-content: space-between; font-size: 0.85rem; color: #c2aab2 }
+.account p { display: flex; justify-content: space-between; font-size: 0.85rem; color: var(--label-text) }
 .account b { color: #fff; font-variant-numeric: tabular-nums }
 .account .erupted b { color: var(--tone) }
 
-.bar { display: flex; height: 0.45rem; overflow: hidden; border-radius: 1rem; background: #3a2832 }
+.bar { display: flex; height: 0.45rem; overflow: hidden; border-radius: 1rem; background: var(--raised) }
 .bar .inside { background: #e9dfe4 }
 .bar .erupted { background: var(--tone) }
 
@@ -147,22 +164,22 @@ h2 { font: 600 0.72rem var(--font-sans); letter-spacing: 0.08em; text-transform:
 .solved { position: relative; display: inline-flex; color: var(--solved) }
 
 .brief header { display: flex; align-items: center; justify-content: space-between; margin-block: -0.2rem }
-.brief h2 { font: 600 1.25rem var(--font-heading); letter-spacing: 0; text-transform: none; color: #fff }
+.brief header h2 { color: #fff }
 .brief header button { margin-inline-end: -0.45rem }
-.brief > p { min-height: 3lh; color: #e6d7dc }
+.brief > p { min-height: 3lh; color: var(--body-text) }
 .brief :is(h2, p) { overflow-wrap: anywhere }
 .question { display: block; max-height: 12lh; overflow-y: auto; white-space: pre-wrap }
 .question:not(:empty) { margin-bottom: 0.3rem }
 .brief footer { display: flex; gap: 0.5rem }
 .brief footer > button { flex: 1 }
-.panel :is(footer, h2) button:not(.primary) { background: #3a2832 }
+.panel :is(footer, h2) button:not(.primary) { background: var(--raised) }
 .panel :is(footer, h2) button:not(.primary):hover { background: var(--line) }
 .brief strong { color: var(--solved) }
 .panel > .reached { border-color: var(--solved) }
 .panel > .out_of_reach { border-color: var(--amber) }
 .out_of_reach header button { color: var(--amber) }
 
-.goal { display: flex; align-items: center; gap: 0.7rem; min-height: 2rem; font-size: 0.85rem; color: #c2aab2 }
+.goal { display: flex; align-items: center; gap: 0.7rem; min-height: 2rem; font-size: 0.85rem; color: var(--label-text) }
 .goal > div { flex: 1; display: grid; gap: 0.2rem }
 .goal .bar div { background: #4fb8ff }
 .reached .goal .bar div { background: var(--solved) }
@@ -174,8 +191,7 @@ h2 { font: 600 0.72rem var(--font-sans); letter-spacing: 0.08em; text-transform:
 
 .form { position: relative; font-size: 0.85rem }
 .form h2 { align-items: center }
-.form h2 button { letter-spacing: 0; text-transform: none }
-.form label { gap: 0.2rem; font-weight: 400; font-size: inherit; color: #c2aab2 }
+.form label { gap: 0.2rem; font-weight: 400; font-size: inherit; color: var(--label-text) }
 .form :is(.input, .title, textarea) { border-color: var(--line); background: var(--room); color: #fff }
 .form .title { font: 600 1.15rem var(--font-heading) }
 .form textarea { height: 4.8rem; field-sizing: fixed; resize: none }
@@ -183,9 +199,9 @@ h2 { font: 600 0.72rem var(--font-sans); letter-spacing: 0.08em; text-transform:
 .form .input input { width: 100%; min-width: 0; padding: 0; appearance: textfield; font-variant-numeric: tabular-nums; color: #fff }
 .form .input input::-webkit-inner-spin-button { display: none }
 .fields { display: grid; grid-auto-flow: column; grid-auto-columns: minmax(0, 1fr); gap: 0.5rem }
-.form label:has([type=checkbox]) { gap: 0.4rem; color: #e6d7dc }
-.locks { display: flex; align-items: center; justify-content: space-between; color: #c2aab2 }
-.layer { display: grid; grid-template-columns: 1.6rem repeat(3, minmax(0, 1fr)) 1.75rem; align-items: center; gap: 0.3rem; color: #c2aab2 }
+.form label:has([type=checkbox]) { gap: 0.4rem; color: var(--body-text) }
+.locks { display: flex; align-items: center; justify-content: space-between; color: var(--label-text) }
+.layer { display: grid; grid-template-columns: 1.6rem repeat(3, minmax(0, 1fr)) 1.75rem; align-items: center; gap: 0.3rem; color: var(--label-text) }
 .layer + .layer { margin-top: -0.3rem }
 .layer .grip { width: 1.5rem; height: 1.5rem; min-height: 0; padding: 0; border: 0; border-radius: 50%; background: #1c7a5f; color: #fff }
 
@@ -208,12 +224,11 @@ h2 { font: 600 0.72rem var(--font-sans); letter-spacing: 0.08em; text-transform:
 
 .help { width: min(50rem, 100vw - 1.5rem); max-width: none; border: 1px solid var(--line); background: var(--surface) }
 .help header { display: flex; align-items: center; justify-content: space-between }
-.help h2 { margin: 0; font: 600 1.4rem var(--font-heading); letter-spacing: 0; text-transform: none; color: var(--amber) }
+.help h2 { margin: 0; font-size: 1.4rem }
 .help-columns { display: grid; grid-template-columns: repeat(auto-fit, minmax(17rem, 1fr)); gap: 1.2rem 2.2rem; align-items: start }
 
 .address, dialog.confirm { border: 1px solid var(--line); background: var(--surface); overflow-wrap: anywhere }
-:is(.address, dialog.confirm) h2 { font: 600 1.25rem var(--font-heading); letter-spacing: 0; text-transform: none; color: var(--amber) }
-.confirm-buttons button:not(.danger) { background: #3a2832 }
+.confirm-buttons button:not(.danger) { background: var(--raised) }
 .address > * + * { margin-top: 0.7rem }
 .address textarea { width: 100%; max-height: 40dvh; word-break: break-all; resize: none }
 
@@ -243,7 +258,7 @@ h2 { font: 600 0.72rem var(--font-sans); letter-spacing: 0.08em; text-transform:
 }
 
 @media (max-width: 52rem) {
-  .lab { width: auto; padding: 0 0.6rem 1rem }
+  .lab { --offered: 100%; width: auto; padding: 0 0.6rem 1rem }
   h1 { font-size: 1.1rem }
   .caption { min-height: 3.3rem; font-size: 0.875rem }
   .lab > header { flex-wrap: wrap; gap: 0; padding-block: 0.5rem }
