@@ -63,7 +63,7 @@ fn Crack.inward(self, end: End, steps: Int) -> Vector {
 pub fn Crack.has_syrup(self) -> Bool {
   claim result == (@cargo.syrup > 0)
 
-  not @cargo.is_empty()
+  @cargo.syrup > 0
 }
 
 // A tail that's still in the needle's hole doesn't grow.
