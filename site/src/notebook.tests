@@ -1,7 +1,26 @@
 import test_tabs { css, open_blank_tab, wait }
-import ./page { give_shots, goal_text, ledger, load, open_lab, press_times, ticked_tabs }
+import ./page {
+  Reading, gauge, give_shots, goal_text, ledger, load, open_lab, open_page, press_times, settings,
+  ticked_tabs,
+}
 
 with test_tabs
+
+test "the README's example solves Steer, with the figures that it gives" {
+  set_time_limit(120s)
+  tab = open_page()
+  tab.click("Steer")
+  expect goal_text(tab) == ["Flecks between flags: 0 (goal 15)"]
+  tab.type("Right paddle", "40")
+  expect settings(tab)[1] == "40% in"
+  give_shots(tab, 1)
+  wait(3s)
+  expect tab.is_visible("Rising.") and gauge(tab) == Reading { stress: 120, strength: 100 }
+  expect ledger(tab, "syrup") == ["30", "30", "0"]
+  wait(17s)
+  expect tab.is_visible("Solved.") and goal_text(tab) == ["Flecks between flags: 15 (goal 15)"]
+  expect ledger(tab, "syrup") == ["30", "0", "30"] and ticked_tabs(tab) == ["Steer (solved)"]
+}
 
 test "a miss scores nothing, a hit solves the experiment, and that's remembered" {
   tab = open_lab()
