@@ -61,7 +61,7 @@ fn Crack.inward(self, end: End, steps: Int) -> Vector {
 }
 
 pub fn Crack.has_syrup(self) -> Bool {
-  claim result == (@cargo.syrup > 0)
+  claim result == (@cargo != Cargo {})
 
   @cargo.syrup > 0
 }
